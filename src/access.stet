@@ -1,4 +1,5 @@
 // Who may do what. A handler's first parameter is one of the callers here.
+import server/http
 import server/verbs
 
 pub const pricing_rank = 1
@@ -12,4 +13,6 @@ pub table Role | rank: Int {
   admin        | 3
 }
 
+pub type Pricer = verbs.HasRole<Text, pricing_rank>
 pub type Manager = verbs.HasRole<Text, manager_rank>
+pub type Admin = http.Staff<Text>

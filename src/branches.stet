@@ -4,16 +4,29 @@ import json { Json }
 import tzdata
 import server/http { Request, Response }
 import server/verbs { Verbs }
-import ./access { Manager }
+import ./access { Manager, Pricer }
 import ./names { BranchCode, Currency, Name }
+import ./paging { Page, Wanted }
 import ./state { Branch, database }
 
-pub fn add_routes(edit router: http.Router<Text>) { router.write("PUT /branches/:code", save) }
+pub fn add_routes(edit router: http.Router<Text>) {
+  router.read("GET /branches", list)
+  router.write("PUT /branches/:code", save)
+}
 
 data BranchReply is Json { code: Text, name: Text, currency: Text, time_zone: Text }
 
 fn BranchReply.new(code: Str, branch: Branch) -> BranchReply {
   BranchReply { code, name: branch.name, currency: branch.currency, time_zone: branch.time_zone }
+}
+
+fn list(_: Pricer, request: Request, wanted: Wanted) -> Page<BranchReply> {
+  database.read(request, state => {
+    Page(
+      state.branches.all()
+        .page(wanted.from, wanted.limit, (code, branch) => BranchReply(code, branch))
+    )
+  })
 }
 
 data BranchForm is Json { name: Name, currency: Currency, time_zone: Text }

@@ -43,3 +43,72 @@ test "a branch needs a signed-in caller, a currency and a real time zone" {
     expect put_branch(root, "deira", zone: "Asia/Atlantis").text_at("field") == "time_zone"
   })
 }
+
+fn add_user(admin: TestClient, name: Str, role: Role, branch: Str? = none) -> Reply {
+  var body =
+    json.object().put("name", name).put("password", "{name} password").put("role", role.name)
+  if branch is some(code) { body = body.put("branch", code) }
+  admin.post("/users", body.finish())
+}
+
+data Office { admin: TestClient, manager: TestClient, pricer: TestClient, agent: TestClient }
+
+// Opens the branches "deira" and "satwa", with someone in each role. The agent works at Deira.
+fn open_office() -> Office {
+  admin = log_in("root")
+  for code in ["deira", "satwa"] { expect put_branch(admin, code).status() == 201 }
+  expect add_user(admin, "mara", :manager).status() == 201
+  expect add_user(admin, "paolo", :pricing).status() == 201
+  expect add_user(admin, "ana", :agent, "deira").status() == 201
+  Office { admin, manager: log_in("mara"), pricer: log_in("paolo"), agent: log_in("ana") }
+}
+
+test "branches and users are kept by the roles that they belong to" {
+  with_server(() => {
+    Office { admin, manager, pricer, agent } = open_office()
+    expect put_branch(manager, "karama").status() == 201
+    expect put_branch(pricer, "barsha").status() == 403
+    expect agent.get("/branches").status() == 403
+    expect add_user(manager, "eve", :manager).status() == 403
+    expect manager.get("/users").status() == 403
+    expect admin.get("/users").int_at("items.size") == 4
+
+    first = pricer.get("/branches?limit=2")
+    expect first.text_at("items.1.code") == "karama"
+    expect pricer.get("/branches?from={first.text_at("next")}").text_at("items.0.code") == "satwa"
+  })
+}
+
+test "an agent needs a real branch, and nobody else has one" {
+  with_server(() => {
+    admin = open_office().admin
+    expect add_user(admin, "bo", :agent).status() == 400
+    expect add_user(admin, "bo", :agent, "nowhere").text_at("field") == "branch"
+    expect add_user(admin, "bo", :pricing, "deira").status() == 400
+    expect add_user(admin, "bo", :agent, "satwa").text_at("branch") == "satwa"
+  })
+}
+
+test "a removed user is locked out, and an admin can't be removed" {
+  with_server(() => {
+    admin = log_in("root")
+    admin_id = admin.get("/users").text_at("items.0.id")
+    id = add_user(admin, "mara", :manager).text_at("id")
+    mara = log_in("mara")
+    expect admin.delete("/users/{id}").status() == 204
+    expect mara.get("/branches").status() == 401
+    expect admin.delete("/users/{id}").status() == 404
+    expect admin.delete("/users/{admin_id}").status() == 403
+  })
+}
+
+test "a user replaces the password that they were given" {
+  with_server(() => {
+    agent = open_office().agent
+    change = `{"password":"ana password","new_password":"only ana knows"}`
+    expect agent.post("/password", change).status() == 200
+    expect anonymous().post("/login", `{"name":"ana","password":"ana password"}`).status() == 401
+    login = anonymous().post("/login", `{"name":"ana","password":"only ana knows"}`)
+    expect login.text_at("role") == "agent" and login.text_at("branch") == "deira"
+  })
+}

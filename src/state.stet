@@ -1,13 +1,14 @@
 // The stored data, and the rules that every change to it follows.
 import server/saved_state { Tx }
 import server/store
-import ./access
+import ./access { Role }
 import ./names { Currency, Name }
 
 pub data Branch { name: Name, currency: Currency, time_zone: Text }
 
 pub type State {
-  pub branches: store.Table<Text, Branch> = store.Table(),  // by code
+  pub branches: store.Table<Text, Branch> = store.Table(),      // by code
+  pub agent_branches: store.Table<Text, Text> = store.Table(),  // from member id to branch code
 }
 
 pub State is store.Tables
@@ -18,7 +19,7 @@ pub State is saved_state.Stored {
   keeps_members = true
 
   fn rules(before: State, after: State, edit tx: Tx) {
-    State { branches } = after
+    State { branches, agent_branches } = after
 
     by_manager = branches.all_changes(before.branches, (_, _, _) => tx.role >= access.manager_rank)
     tx.guard_rule("only a manager changes a branch", by_manager)
@@ -29,5 +30,9 @@ pub State is saved_state.Stored {
     })
 
     tx.guard_rule("a branch keeps its currency", same_currency)
+
+    by_admin =
+      agent_branches.all_changes(before.agent_branches, (_, _, _) => tx.role >= Role.admin.rank)
+    tx.guard_rule("only an admin assigns an agent to a branch", by_admin)
   }
 }

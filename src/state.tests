@@ -1,6 +1,5 @@
 // These tests break each rule in `State.rules` on purpose. The routes never do, so nothing else
 // would notice if a rule were weakened or removed.
-import ./access { Role }
 
 const deira = Branch { name: "Deira", currency: "AED", time_zone: "Asia/Dubai" }
 
@@ -30,4 +29,10 @@ test "a branch keeps its currency" {
   in_dollars = Branch { ..deira, currency: "USD" }
   expect broken_rule(:manager, state => state.branches.put("deira", in_dollars)) == rule
   expect broken_rule(:manager, state => state.branches.remove("deira")) == rule
+}
+
+test "only an admin assigns an agent to a branch" {
+  expect broken_rule(:admin, state => state.agent_branches.put("bo", "deira")) is none
+  expect broken_rule(:manager, state => state.agent_branches.put("bo", "deira"))
+    == "only an admin assigns an agent to a branch"
 }
