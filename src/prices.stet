@@ -1,0 +1,138 @@
+// A price table, and what a payment delivers under it.
+import json { Json }
+import unicode
+import ./money { Amount, Bonus, Coin, Money, Percent, PesoAmount, Pesos, PesosPerUnit, Rate }
+import ./names { Currency, Name }
+
+// Prices the payments from `from` up to the next band. The fee comes out of the payment.
+pub data Band { from: Amount, fee: Amount, fee_percent: Percent = 0, rate: Rate }
+  where rate > 0, "must have a rate above 0",
+    from.units * fee_percent.units < (from.units - fee.units) * 100_000,
+    "must charge less than its first payment"
+
+// Applies to payments from `from` through `up_to`, from `starts` until just before `ends`. A limit
+// that's left out is open.
+pub data Promotion {
+  name: Name,
+  from: Amount = 0,
+  up_to: Amount? = none,
+  starts: Moment? = none,
+  ends: Moment? = none,
+  fee_off: Amount = 0,
+  extra_rate: Rate = 0,
+  bonus: Bonus = 0,
+}
+  where not (up_to is some(last) and last < from), "can't have up_to below from",
+    not (starts is some(start) and ends is some(end) and end <= start), "must end after it starts"
+
+// A way of paying out, such as cash pickup, which pays whole multiples of `payout_step`.
+pub data Method {
+  name: Name,
+  payout_step: PesoAmount = 0.01,
+  max_payment: Amount,
+  bands: List<Band>,
+  promotions: List<Promotion> = [],
+}
+  where 1 <= bands.size <= 50, "must have 1 to 50 bands",
+    every i in 1..bands.size { bands[i - 1].from < bands[i].from },
+    "must list its bands in rising order",
+    bands.all(band => band.from <= max_payment), "can't have a band above max_payment",
+    promotions.size <= 20, "can have at most 20 promotions"
+
+pub data PriceTable {
+  name: Name,
+  currency: Currency,
+  smallest_coin: Coin,
+  example_pesos: List<PesoAmount> = [1_000, 5_000, 10_000, 20_000, 50_000],
+  methods: List<Method>,
+}
+  where 1 <= example_pesos.size <= 30, "must have 1 to 30 example_pesos",
+    1 <= methods.size <= 20, "must have 1 to 20 methods",
+    have_different_names(methods), "can't list a method twice",
+    methods.all(method => method.is_in_whole(smallest_coin)),
+    "must give every payment limit and fee as a multiple of smallest_coin"
+
+pub PriceTable is Json
+
+// Two entries for one method would each be checked alone, and could hide a step between them.
+fn have_different_names(methods: [Method]) -> Bool {
+  Set.of(methods.map(method => unicode.name_key(method.name))).size == methods.size
+}
+
+pub fn Method.is_in_whole(self, coin: Coin) -> Bool {
+  money.is_whole(@max_payment, coin)
+    and @bands.all(band => money.is_whole(band.from, coin) and money.is_whole(band.fee, coin))
+    and @promotions.all(promotion => promotion.is_in_whole(coin))
+}
+
+fn Promotion.is_in_whole(self, coin: Coin) -> Bool {
+  if @up_to is some(last) and not money.is_whole(last, coin) { return false }
+  money.is_whole(@from, coin) and money.is_whole(@fee_off, coin)
+}
+
+pub fn Method.min_payment(self) -> Amount { @bands[0].from }
+
+pub fn Method.accepts(self, coin: Coin, payment: Money) -> Bool {
+  @min_payment() <= payment <= @max_payment and money.is_whole(payment, coin)
+}
+
+pub fn Promotion.covers(self, payment: Money) -> Bool {
+  @from <= payment and not (@up_to is some(last) and payment > last)
+}
+
+pub fn Promotion.is_running(self, at: Moment) -> Bool {
+  not (@starts is some(start) and at < start) and not (@ends is some(end) and at >= end)
+}
+
+// The working for one payment: (payment - fee) × rate + bonus, rounded down to the payout step.
+pub data Quote {
+  payment: Amount,
+  fee: Money,
+  rate: PesosPerUnit,
+  bonus: Pesos,
+  delivers: Pesos,
+  promotion: Text? = none,
+}
+
+pub Quote is Json
+
+// Promotions don't add up. The sender gets the one that delivers the most, or the first of a tie.
+pub fn Method.quote(self, coin: Coin, payment: Amount, at: Moment) -> Quote {
+  require @accepts(coin, payment)
+
+  band = @band_for(payment)
+  var best = band.quote(coin, @payout_step, payment, Perks {}), chosen: Size? = none
+  for index, promotion in @promotions {
+    if not (promotion.covers(payment) and promotion.is_running(at)) { continue }
+    promoted = band.quote(coin, @payout_step, payment, promotion.perks())
+    if promoted.delivers > best.delivers {
+      best = promoted
+      chosen = index
+    }
+  }
+
+  if chosen is some(index) { best.promotion = @promotions[index].name }
+  best
+}
+
+fn Method.band_for(self, payment: Amount) -> Band {
+  require payment >= @min_payment()
+
+  @bands.last_where(band => band.from <= payment) else panic("the first band qualifies")
+}
+
+data Perks { fee_off: Amount = 0, extra_rate: Rate = 0, bonus: Bonus = 0 }
+
+fn Promotion.perks(self) -> Perks {
+  Perks { fee_off: @fee_off, extra_rate: @extra_rate, bonus: @bonus }
+}
+
+fn Band.quote(self, coin: Coin, payout_step: PesoAmount, payment: Amount, perks: Perks) -> Quote {
+  require payment >= @from
+
+  full_fee = @fee + money.percent_of(payment, @fee_percent, coin)
+  fee = full_fee - min(perks.fee_off, full_fee)  // A discount can waive the fee, but no more.
+  rate = @rate + perks.extra_rate
+  delivers = money.round_down(money.exchange(payment - fee, rate) + perks.bonus, payout_step)
+  Quote { payment, fee, rate, bonus: perks.bonus, delivers }
+}
