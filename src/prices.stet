@@ -84,6 +84,15 @@ pub fn Promotion.is_running(self, at: Moment) -> Bool {
   not (@starts is some(start) and at < start) and not (@ends is some(end) and at >= end)
 }
 
+// Returns the moments at which a promotion starts or ends.
+pub fn Method.changes(self) -> List<Moment> {
+  @promotions.filter_map(it => it.starts) + @promotions.filter_map(it => it.ends)
+}
+
+pub fn Method.next_change(self, after: Moment) -> Moment? {
+  @changes().filter(change => change > after).min()
+}
+
 // The working for one payment: (payment - fee) × rate + bonus, rounded down to the payout step.
 pub data Quote {
   payment: Amount,
