@@ -109,9 +109,16 @@ pub Quote is Json
 pub fn Method.quote(self, coin: Coin, payment: Amount, at: Moment) -> Quote {
   require @accepts(coin, payment)
 
+  claim result.payment == payment
+  claim result.delivers.units == @centavos_for(coin, payment.units, at)
+
   band = @band_for(payment)
   var best = band.quote(coin, @payout_step, payment, Perks {}), chosen: Size? = none
   for index, promotion in @promotions {
+    invariant best.payment == payment
+    invariant best.delivers.units
+      == best_centavos(band, @promotions[..index], coin, @payout_step, payment.units, at)
+
     if not (promotion.covers(payment) and promotion.is_running(at)) { continue }
     promoted = band.quote(coin, @payout_step, payment, promotion.perks())
     if promoted.delivers > best.delivers {
@@ -127,6 +134,8 @@ pub fn Method.quote(self, coin: Coin, payment: Amount, at: Moment) -> Quote {
 fn Method.band_for(self, payment: Amount) -> Band {
   require payment >= @min_payment()
 
+  claim result == band_at(@bands, payment.units)
+
   @bands.last_where(band => band.from <= payment) else panic("the first band qualifies")
 }
 
@@ -139,9 +148,62 @@ fn Promotion.perks(self) -> Perks {
 fn Band.quote(self, coin: Coin, payout_step: PesoAmount, payment: Amount, perks: Perks) -> Quote {
   require payment >= @from
 
+  claim result.payment == payment
+  claim result.delivers.units == centavos(self, perks, coin, payout_step, payment.units)
+
+  // The fee is never negative, and never takes the whole payment.
+  claim 0 <= result.fee < payment
+
   full_fee = @fee + money.percent_of(payment, @fee_percent, coin)
   fee = full_fee - min(perks.fee_off, full_fee)  // A discount can waive the fee, but no more.
   rate = @rate + perks.extra_rate
   delivers = money.round_down(money.exchange(payment - fee, rate) + perks.bonus, payout_step)
   Quote { payment, fee, rate, bonus: perks.bonus, delivers }
+}
+
+// What arrives, as the proofs see it. `paid` is in thousandths, and the arithmetic has no limits.
+pub spec fn Method.centavos_for(self, coin: Coin, paid: Int, at: Moment) -> Int {
+  band = band_at(@bands, paid) else return 0
+  best_centavos(band, @promotions, coin, @payout_step, paid, at)
+}
+
+spec fn band_at(bands: [Band], paid: Int) -> Band? {
+  last = try bands.last()
+  if last.from.units <= paid { last } else { band_at(bands[..bands.size - 1], paid) }
+}
+
+spec fn best_centavos(
+  band: Band,
+  promotions: [Promotion],
+  coin: Coin,
+  step: PesoAmount,
+  paid: Int,
+  at: Moment,
+) -> Int {
+  // A promotion never leaves a sender worse off.
+  claim result >= centavos(band, Perks {}, coin, step, paid)
+
+  last = promotions.last() else return centavos(band, Perks {}, coin, step, paid)
+  others = best_centavos(band, promotions[..promotions.size - 1], coin, step, paid, at)
+  if in_range(last, paid) and in_time(last, at) {
+    max(others, centavos(band, last.perks(), coin, step, paid))
+  } else {
+    others
+  }
+}
+
+spec fn in_range(promotion: Promotion, paid: Int) -> Bool {
+  promotion.from.units <= paid
+    and (if promotion.up_to is some(last) { paid <= last.units } else { true })
+}
+
+spec fn in_time(promotion: Promotion, at: Moment) -> Bool {
+  (promotion.starts else at) <= at and (if promotion.ends is some(end) { at < end } else { true })
+}
+
+spec fn centavos(band: Band, perks: Perks, coin: Coin, step: PesoAmount, paid: Int) -> Int {
+  share = paid / coin.units * band.fee_percent.units / 100_000 * coin.units
+  sent = paid - max(band.fee.units + share - perks.fee_off.units, 0)
+  total = sent * (band.rate.units + perks.extra_rate.units) / 10_000_000 + perks.bonus.units
+  total / step.units * step.units
 }
