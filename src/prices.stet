@@ -1,4 +1,6 @@
 // A price table, and what a payment delivers under it.
+part proofs/prices
+
 import json { Json }
 import unicode
 import ./money { Amount, Bonus, Coin, Money, Percent, PesoAmount, Pesos, PesosPerUnit, Rate }

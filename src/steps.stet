@@ -3,6 +3,8 @@
 // Between two boundaries of its bands and promotions, a method's terms are fixed, and a larger
 // payment can't deliver less. So it's enough to compare the payments on each side of each boundary,
 // once for each set of promotions that ever run together.
+part proofs/steps
+
 import json { Json }
 import ./money { Coin, Money }
 import ./prices { Method, PriceTable, Quote }
@@ -22,44 +24,98 @@ pub BackwardStep is Json
 // No Moment comes before this one.
 const earliest = Moment.checked_from_micros(-(1 << 59)) else panic("that is in range")
 
-pub fn in_table(prices: PriceTable) -> List<BackwardStep> {
-  prices.methods.flat_map(method => in_method(method, prices.smallest_coin))
+// The promise to senders: at no moment does a larger payment deliver less than a smaller one.
+pub spec fn never_steps_back(method: Method, coin: Coin) -> Bool {
+  every less: Money, more: Money, at: Moment {
+    if method.accepts(coin, less) and method.accepts(coin, more) and less <= more {
+      method.centavos_for(coin, less.units, at) <= method.centavos_for(coin, more.units, at)
+    }
+  }
+}
+
+// Says that a sender could really make both payments, and would get what the step shows.
+pub spec fn BackwardStep.is_real(self, method: Method, coin: Coin) -> Bool {
+  at = @since else earliest
+  @method == method.name
+    and method.accepts(coin, @smaller.payment)
+    and method.accepts(coin, @larger.payment)
+    and @smaller.delivers.units == method.centavos_for(coin, @smaller.payment.units, at)
+    and @larger.delivers.units == method.centavos_for(coin, @larger.payment.units, at)
+    and @smaller.payment < @larger.payment
+    and @smaller.delivers > @larger.delivers
+}
+
+pub fn in_table(table: PriceTable) -> List<BackwardStep> {
+  claim if result.is_empty() {
+    every method in table.methods { never_steps_back(method, table.smallest_coin) }
+  }
+
+  claim every step in result {
+    any method in table.methods { step.is_real(method, table.smallest_coin) }
+  }
+
+  table.methods.flat_map(method => in_method(method, table.smallest_coin))
 }
 
 // Reports each boundary at most once, from the smallest payment up.
 fn in_method(method: Method, coin: Coin) -> List<BackwardStep> {
   require method.is_in_whole(coin)
 
-  periods = period_starts(method)
-  boundaries(method, coin).filter_map(boundary => {
-    at = try periods.first_where(start => steps_back(method, coin, boundary, start))
-    BackwardStep {
-      method: method.name,
-      smaller: method.quote(coin, boundary - coin, at),
-      larger: method.quote(coin, boundary, at),
-      since: if at == earliest { none } else { at },
-      until: method.next_change(at),
-    }
-  })
+  claim if result.is_empty() { never_steps_back(method, coin) }
+  claim every step in result { step.is_real(method, coin) }
+
+  (payments, periods) = (boundaries(method, coin), period_starts(method))
+  found = payments.filter_map(payment => step_at(method, coin, payment, periods))
+  prove if found.is_empty() { never_steps_back(method, coin) } by {
+    boundaries_suffice(method, coin, payments, periods)
+  }
+
+  found
 }
 
-fn steps_back(method: Method, coin: Coin, payment: Money, at: Moment) -> Bool {
-  method.quote(coin, payment, at).delivers < method.quote(coin, payment - coin, at).delivers
+fn step_at(method: Method, coin: Coin, payment: Money, periods: [Moment]) -> BackwardStep? {
+  claim if result is some(step) {
+    step.is_real(method, coin)
+  } else {
+    every start in periods { not drops(method, coin, payment.units, start) }
+  }
+
+  for start in periods {
+    smaller = method.quote(coin, payment - coin, start)
+    larger = method.quote(coin, payment, start)
+    if larger.delivers < smaller.delivers {
+      since = if start == earliest { none } else { some(start) }
+      return BackwardStep {
+        method: method.name,
+        smaller,
+        larger,
+        since,
+        until: method.next_change(start),
+      }
+    }
+  }
+
+  none
 }
 
 // Returns the payments whose terms may differ from those for one coin less.
 fn boundaries(method: Method, coin: Coin) -> List<Money> {
-  var found = List<Money>()
-  for band in method.bands { found.push(band.from) }
-  for promotion in method.promotions {
-    found.push_unique(promotion.from)
-    if promotion.up_to is some(last) { found.push_unique(last + coin) }
-  }
+  require method.is_in_whole(coin)
 
-  found.filter(payment => method.min_payment() < payment <= method.max_payment).sorted()
+  claim lists_boundaries(result, method, coin)
+
+  edges: List<Money> = method.bands.map(band => Money(band.from))
+    + method.promotions.map(promotion => Money(promotion.from))
+    + method.promotions.filter_map(promotion => promotion.up_to.map(last => last + coin))
+
+  var found = edges.filter(edge => method.min_payment() < edge <= method.max_payment).sorted()
+  found.dedup()
+  found
 }
 
 fn period_starts(method: Method) -> List<Moment> {
+  claim lists_periods(result, method)
+
   var found = method.changes()
   found.push(earliest)
   found.sorted()
