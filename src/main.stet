@@ -1,6 +1,8 @@
 // Checks remittance price tables for backward steps, and publishes them to branches as rate cards.
 // NOTES.md lists what must never happen, and README.md says what stops it.
 
+must only panic explicitly
+
 import cores
 import settings
 import system
@@ -12,11 +14,13 @@ import server/saved_state
 import ./access { Role }
 import ./accounts
 import ./branches
+import ./drafts
 import ./state { database }
 
 fn add_routes(edit router: http.Router<Text>) {
   accounts.add_routes(edit router)
   branches.add_routes(edit router)
+  drafts.add_routes(edit router)
   router.health("/healthz", () => true)
 }
 

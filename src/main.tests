@@ -1,5 +1,6 @@
 // These tests run the real server on a simulated network, disk and clock.
 import json
+import tasks
 import server/scenarios { Reply, TestClient, anonymous, as_user, kill, start }
 
 with scenarios
@@ -110,5 +111,65 @@ test "a user replaces the password that they were given" {
     expect anonymous().post("/login", `{"name":"ana","password":"ana password"}`).status() == 401
     login = anonymous().post("/login", `{"name":"ana","password":"only ana knows"}`)
     expect login.text_at("role") == "agent" and login.text_at("branch") == "deira"
+  })
+}
+
+// The promotion runs on the scenes' third day.
+const march = """
+  \{"name":"March","currency":"AED","smallest_coin":0.25,"example_pesos":[5000,20000,200000],
+   "methods":[
+    \{"name":"Cash pickup","payout_step":1,"max_payment":10000,
+     "bands":[\{"from":50,"fee":15,"rate":15},\{"from":1000,"fee":20,"rate":15.1}],
+     "promotions":[\{"name":"Payday","fee_off":15,
+       "starts":"2027-03-03T00:00:00Z","ends":"2027-03-04T00:00:00Z"}]},
+    \{"name":"Bank","max_payment":50000,"bands":[\{"from":50,"fee":10,"rate":15.2}]}]}
+  """
+
+const april = march.replace("March", "April").replace(`"rate":15`, `"rate":16`)
+const trap = march.replace(`"fee":20`, `"fee":25`)
+
+test "a table with a backward step is refused, and nothing is saved" {
+  with_server(() => {
+    pricer = open_office().pricer
+    refusal = pricer.post("/drafts", trap)
+    expect refusal.status() == 422 and refusal.int_at("steps.size") == 1
+    expect refusal.text_at("steps.0.method") == "Cash pickup"
+    expect refusal.json_at("steps.0.smaller.delivers") == "14771.00"
+    expect refusal.json_at("steps.0.larger.delivers") == "14722.00"
+    expect pricer.get("/drafts").int_at("items.size") == 0
+
+    id = pricer.post("/drafts", march).text_at("id")
+    expect pricer.put("/drafts/{id}?revision=1", trap).status() == 422
+    expect pricer.get("/drafts/{id}").int_at("revision") == 1
+  })
+}
+
+test "a draft is saved, revised and deleted by pricing staff, and hidden from agents" {
+  with_server(() => {
+    Office { pricer, agent, .. } = open_office()
+    id = pricer.post("/drafts", march).text_at("id")
+    expect agent.get("/drafts/{id}").status() == 403
+      and agent.post("/drafts", march).status() == 403
+
+    kill()
+    start([])
+    table = pricer.get("/drafts/{id}").json_at("table")
+    expect pricer.put("/drafts/{id}?revision=1", table.replace("March", "Lent")).int_at("revision")
+      == 2
+    expect pricer.get("/drafts").text_at("items.0.name") == "Lent"
+    expect pricer.delete("/drafts/{id}").status() == 204
+    expect pricer.get("/drafts/{id}").status() == 404
+  })
+}
+
+test "of two edits to one revision, only one is saved" {
+  with_server(() => {
+    pricer = open_office().pricer
+    id = pricer.post("/drafts", march).text_at("id")
+    statuses = simulate(
+      only: [],
+      () => tasks.map_index(2, _ => pricer.put("/drafts/{id}?revision=1", april).status()),
+    )
+    expect statuses.sorted() == [200, 409]
   })
 }

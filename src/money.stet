@@ -27,6 +27,8 @@ pub proof fn a_coin_apart(less: Money, more: Money, coin: Coin) {
 
 // Takes a percentage of an amount, rounded down to a whole coin.
 pub fn percent_of(amount: Amount, percent: Percent, coin: Coin) -> Amount {
+  claim result.units * 100_000 <= amount.units * percent.units
+
   coins = amount.units / coin.units
   coin * (coins * percent.units / 100_000)
 }

@@ -1,11 +1,21 @@
 // These tests break each rule in `State.rules` on purpose. The routes never do, so nothing else
 // would notice if a rule were weakened or removed.
 
+import ./prices { Band, Method, PriceTable }
+
 const deira = Branch { name: "Deira", currency: "AED", time_zone: "Asia/Dubai" }
+
+fn sample_prices(name: Name) -> SoundTable {
+  bank = Method { name: "Bank", max_payment: 100, bands: [Band { from: 10, fee: 1, rate: 15 }] }
+  table = PriceTable { name, currency: "AED", smallest_coin: 1, methods: [bank] }
+  :sound(passed) = steps.judge(table) else panic("one band has no steps")
+  passed
+}
 
 fn sample_state() -> State {
   var state = State {}
   state.branches.put("deira", deira)
+  state.drafts.put("d", Draft { revision: 1, prices: sample_prices("March") })
   state
 }
 
@@ -35,4 +45,17 @@ test "only an admin assigns an agent to a branch" {
   expect broken_rule(:admin, state => state.agent_branches.put("bo", "deira")) is none
   expect broken_rule(:manager, state => state.agent_branches.put("bo", "deira"))
     == "only an admin assigns an agent to a branch"
+}
+
+test "an agent never changes a draft" {
+  expect broken_rule(:pricing, state => state.drafts.remove("d")) is none
+  expect broken_rule(:agent, state => state.drafts.remove("d")) == "an agent never changes a draft"
+}
+
+test "an edited draft gets a new revision" {
+  edited = Draft { revision: 1, prices: sample_prices("April") }
+  expect broken_rule(:pricing, state => state.drafts.put("d", Draft { ..edited, revision: 2 }))
+    is none
+  expect broken_rule(:pricing, state => state.drafts.put("d", edited))
+    == "an edited draft gets a new revision"
 }

@@ -6,6 +6,7 @@
 part proofs/steps
 
 import json { Json }
+import server/store
 import ./money { Coin, Money }
 import ./prices { Method, PriceTable, Quote }
 
@@ -45,7 +46,28 @@ pub spec fn BackwardStep.is_real(self, method: Method, coin: Coin) -> Bool {
     and @smaller.delivers > @larger.delivers
 }
 
-pub fn in_table(table: PriceTable) -> List<BackwardStep> {
+// A table with no backward step. Only these are saved, and each is checked again as it's loaded.
+pub type SoundTable { pub readonly table: PriceTable }
+  claim in_table(@table).is_empty()
+  claim every method in @table.methods { never_steps_back(method, @table.smallest_coin) }
+
+pub SoundTable is store.Row
+
+pub type Verdict = sound(SoundTable) | refused(List<BackwardStep>)
+
+pub fn judge(table: PriceTable) -> Verdict {
+  claim if result is :sound(passed) { passed.table == table }
+  claim if result is :refused(found) {
+    not found.is_empty() and every step in found {
+      any method in table.methods { step.is_real(method, table.smallest_coin) }
+    }
+  }
+
+  found = in_table(table)
+  if found.is_empty() { :sound(SoundTable { table }) } else { :refused(found) }
+}
+
+fn in_table(table: PriceTable) -> List<BackwardStep> {
   claim if result.is_empty() {
     every method in table.methods { never_steps_back(method, table.smallest_coin) }
   }
@@ -74,12 +96,15 @@ fn in_method(method: Method, coin: Coin) -> List<BackwardStep> {
 }
 
 fn step_at(method: Method, coin: Coin, payment: Money, periods: [Moment]) -> BackwardStep? {
+  require method.is_in_whole(coin), method.accepts(coin, payment), payment > method.min_payment()
+
   claim if result is some(step) {
     step.is_real(method, coin)
   } else {
     every start in periods { not drops(method, coin, payment.units, start) }
   }
 
+  proof money.a_coin_apart(method.min_payment(), payment, coin)
   for start in periods {
     smaller = method.quote(coin, payment - coin, start)
     larger = method.quote(coin, payment, start)
@@ -103,10 +128,19 @@ fn boundaries(method: Method, coin: Coin) -> List<Money> {
   require method.is_in_whole(coin)
 
   claim lists_boundaries(result, method, coin)
+  claim every payment in result {
+    method.accepts(coin, payment) and payment > method.min_payment()
+  }
 
   edges: List<Money> = method.bands.map(band => Money(band.from))
     + method.promotions.map(promotion => Money(promotion.from))
     + method.promotions.filter_map(promotion => promotion.up_to.map(last => last + coin))
+
+  prove every promotion in method.promotions {
+    if promotion.up_to is some(last) { money.is_whole(last + coin, coin) }
+  }
+
+  prove every edge in edges { money.is_whole(edge, coin) }
 
   var found = edges.filter(edge => method.min_payment() < edge <= method.max_payment).sorted()
   found.dedup()
