@@ -6,12 +6,14 @@ import server/verbs { Verbs }
 import ./access { Pricer }
 import ./paging { Page, Wanted }
 import ./prices { PriceTable }
+import ./sheets { Sheet }
 import ./state { database, Draft }
 import ./steps { BackwardStep, SoundTable }
 
 pub fn add_routes(edit router: http.Router<Text>) {
   router.read("GET /drafts", list)
   router.read("GET /drafts/:id", show)
+  router.read("GET /drafts/:id/preview", preview)
   router.write("DELETE /drafts/:id", delete)
 
   router.with(http.Options { max_body: 1 << 20 }, group => {
@@ -39,6 +41,18 @@ data DraftReply is Json { id: Text, revision: Int, table: PriceTable }
 fn show(_: Pricer, id: Str) -> DraftReply {
   draft = error.found(database.state().drafts.get(id))
   DraftReply { id, revision: draft.revision, table: draft.prices.table }
+}
+
+data When is http.Query { at: Moment? }
+data Preview is Json { revision: Int, at: Moment, changes_at: Moment?, prices: Sheet }
+
+fn preview(_: Pricer, request: Request, id: Str, when: When) -> Preview {
+  at = when.at else Clock.now()
+  database.read(request, state => {
+    draft = error.found(state.drafts.get(id))
+    changes_at = sheets.next_change(draft.prices.table, at)
+    Preview { revision: draft.revision, at, changes_at, prices: Sheet(draft.prices, at) }
+  })
 }
 
 fn create(pricer: Pricer, request: Request, table: PriceTable) -> Response {

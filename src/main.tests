@@ -173,3 +173,22 @@ test "of two edits to one revision, only one is saved" {
     expect statuses.sorted() == [200, 409]
   })
 }
+
+test "a preview works out a draft's examples for any moment" {
+  with_server(() => {
+    pricer = open_office().pricer
+    id = pricer.post("/drafts", march).text_at("id")
+
+    today = pricer.get("/drafts/{id}/preview")
+    expect today.text_at("changes_at") == "2027-03-03T00:00:00.000Z"
+    expect today.int_at("prices.methods.0.promotions.size") == 0
+    expect today.json_at("prices.methods.0.examples.0.quote.payment") == "348.500"
+    expect today.json_at("prices.methods.0.out_of_reach") == "[200000.00]"
+    expect today.int_at("prices.methods.1.examples.size") == 3
+
+    payday = pricer.get("/drafts/{id}/preview?at=2027-03-03T00:00:00Z")
+    expect payday.text_at("changes_at") == "2027-03-04T00:00:00.000Z"
+    expect payday.json_at("prices.methods.0.examples.0.quote")
+      == `{"payment":333.500,"fee":0.000,"rate":15.000000,"bonus":0.00,"delivers":5002.00,"promotion":"Payday"}`
+  })
+}

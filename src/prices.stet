@@ -92,6 +92,13 @@ pub fn Method.changes(self) -> List<Moment> {
 }
 
 pub fn Method.next_change(self, after: Moment) -> Moment? {
+  claim if result is some(change) { change > after }
+  claim every later: Moment {
+    if after <= later and not (result is some(change) and change <= later) {
+      @has_same_promotions(after, later)
+    }
+  }
+
   @changes().filter(change => change > after).min()
 }
 
