@@ -15,12 +15,14 @@ import ./access { Role }
 import ./accounts
 import ./branches
 import ./drafts
+import ./releases
 import ./state { database }
 
 fn add_routes(edit router: http.Router<Text>) {
   accounts.add_routes(edit router)
   branches.add_routes(edit router)
   drafts.add_routes(edit router)
+  releases.add_routes(edit router)
   router.health("/healthz", () => true)
 }
 

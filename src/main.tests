@@ -192,3 +192,105 @@ test "a preview works out a draft's examples for any moment" {
       == `{"payment":333.500,"fee":0.000,"rate":15.000000,"bonus":0.00,"delivers":5002.00,"promotion":"Payday"}`
   })
 }
+
+// Scenes begin at 09:00 on 1 March.
+fn midnight(day: Int) -> Text { "2027-03-{day.zero_pad(2)}T00:00:00.000Z" }
+
+fn Office.draft(self, table: Str) -> Text { @pricer.post("/drafts", table).text_at("id") }
+
+fn schedule(
+  client: TestClient,
+  draft: Str,
+  starts: Int?,
+  ends: Int,
+  codes: List<Text> = ["deira"],
+) -> Reply {
+  var plan = json.object().put("draft", draft).put("revision", 1).put("branches", codes)
+  if starts is some(day) { plan = plan.put("starts", midnight(day)) }
+  client.post("/releases", plan.put("ends", midnight(ends)).finish())
+}
+
+test "a manager releases the revision that they saw, and later edits don't reach it" {
+  with_server(() => {
+    office = open_office()
+    draft = office.draft(march)
+    expect schedule(office.pricer, draft, 2, 5).status() == 403
+    id = schedule(office.manager, draft, 2, 5).text_at("id")
+
+    expect office.pricer.put("/drafts/{draft}?revision=1", april).status() == 200
+    expect schedule(office.manager, draft, 5, 9).text_at("error") == "draft_changed"
+    expect office.pricer.delete("/drafts/{draft}").status() == 204
+
+    release = office.pricer.get("/releases/{id}")
+    expect release.text_at("table.name") == "March" and release.text_at("scheduled.by") == "mara"
+  })
+}
+
+test "a release with a bad time or branch is refused whole" {
+  with_server(() => {
+    office = open_office()
+    (manager, draft) = (office.manager, office.draft(march))
+    expect put_branch(manager, "central", "HKD").status() == 201
+
+    expect schedule(manager, draft, 1, 5).status() == 400
+    expect schedule(manager, draft, 5, 5).status() == 400
+    expect schedule(manager, draft, none, 1).status() == 400
+    expect schedule(manager, draft, 2, 5, []).status() == 400
+    expect schedule(manager, draft, 2, 5, ["deira", "deira"]).status() == 400
+    expect schedule(manager, draft, 2, 5, ["deira", "nowhere"]).text_at("field") == "branches[1]"
+    expect schedule(manager, draft, 2, 5, ["deira", "central"]).text_at("error") == "wrong_currency"
+    expect manager.get("/releases").int_at("items.size") == 0
+    expect schedule(manager, draft, 2, 5).status() == 201
+  })
+}
+
+test "releases may touch but not overlap, until one is withdrawn" {
+  with_server(() => {
+    office = open_office()
+    (manager, draft) = (office.manager, office.draft(march))
+    id = schedule(manager, draft, 10, 20).text_at("id")
+    for (starts, ends) in [(5, 11), (19, 25), (12, 18), (5, 25), (10, 20)] {
+      expect schedule(manager, draft, starts, ends).text_at("error") == "overlap"
+    }
+
+    expect schedule(manager, draft, 10, 20, ["satwa"]).status() == 201
+    expect schedule(manager, draft, 5, 10).status() == 201
+    expect schedule(manager, draft, 20, 25).status() == 201
+
+    expect office.pricer.post("/releases/{id}/withdraw", "").status() == 403
+    expect manager.post("/releases/{id}/withdraw", "").text_at("withdrawn.by") == "mara"
+    expect schedule(manager, draft, 10, 20).status() == 201
+
+    // Withdrawing the first again mustn't take its replacement off the calendar.
+    expect manager.post("/releases/{id}/withdraw", "").status() == 409
+    expect schedule(manager, draft, 10, 20).status() == 409
+  })
+}
+
+test "of two overlapping releases that are sent together, only one is scheduled" {
+  with_server(() => {
+    office = open_office()
+    draft = office.draft(march)
+    statuses = simulate(
+      only: [],
+      () => tasks.map_index(2, i => schedule(office.manager, draft, 2 + i, 5 + i).status()),
+    )
+    expect statuses.sorted() == [201, 409]
+  })
+}
+
+test "whatever fails, an acknowledged release is kept, and a retry doesn't repeat it" {
+  set_time_limit(5m)
+  with_server(() => {
+    office = open_office()
+    draft = office.draft(march)
+    manager = office.manager.with_header("idempotency-key", "march")
+    reply = simulate(() => schedule(manager, draft, none, 20, ["deira", "satwa"]))
+    if reply.end is :status(201) {
+      expect office.pricer.get("/releases/{reply.text_at("id")}").status() == 200
+    }
+
+    expect schedule(manager, draft, none, 20, ["deira", "satwa"]).status() == 201
+    expect office.pricer.get("/releases").int_at("items.size") == 1
+  })
+}

@@ -3,16 +3,37 @@ import error
 import server/saved_state { Tx }
 import server/store
 import ./access { Role }
-import ./names { Currency, Name }
+import ./names { BranchCode, Currency, Name }
 import ./steps { SoundTable }
 
 pub data Branch { name: Name, currency: Currency, time_zone: Text }
 pub data Draft { revision: Int, prices: SoundTable }
 
+// It has the manager's name and not their id, since it outlives their account.
+pub data Signature { by: Text, at: Moment }
+
+// A release has its own copy of the prices, so its draft can go on being edited.
+pub data Release {
+  draft: Text,
+  revision: Int,
+  prices: SoundTable,
+  branches: List<BranchCode>,
+  starts: Moment,
+  ends: Moment,
+  scheduled: Signature,
+  withdrawn: Signature? = none,
+} where starts < ends
+
+// A release's place on one branch's calendar.
+pub data Edition { release: Text, starts: Moment }
+pub type Editions = store.Table<(Text, Moment), Edition>  // by branch code and the release's end
+
 pub type State {
   pub branches: store.Table<Text, Branch> = store.Table(),      // by code
   pub agent_branches: store.Table<Text, Text> = store.Table(),  // from member id to branch code
   pub drafts: store.Table<Text, Draft> = store.Table(),
+  pub releases: store.Table<Text, Release> = store.Table(),
+  pub editions: Editions = store.Table(),
 }
 
 pub State is store.Tables
@@ -29,11 +50,16 @@ pub fn State.draft_as_seen(self, id: Str, revision: Int) -> Draft {
   draft
 }
 
+// Returns the branch's edition that is in force at `at`, or else the next to come.
+pub fn State.next_edition(self, code: Str, at: Moment) -> Edition? {
+  @editions.all().under(code).after((code, at)).limit(1).values().first()
+}
+
 pub State is saved_state.Stored {
   keeps_members = true
 
   fn rules(before: State, after: State, edit tx: Tx) {
-    State { branches, agent_branches, drafts } = after
+    State { branches, agent_branches, drafts, releases, editions } = after
 
     by_manager = branches.all_changes(before.branches, (_, _, _) => tx.role >= access.manager_rank)
     tx.guard_rule("only a manager changes a branch", by_manager)
@@ -57,5 +83,64 @@ pub State is saved_state.Stored {
     })
 
     tx.guard_rule("an edited draft gets a new revision", is_revised)
+
+    is_manager = tx.role >= access.manager_rank
+    is_published_by_manager = releases.all_changes(before.releases, (_, _, _) => is_manager)
+      and editions.all_changes(before.editions, (_, _, _) => is_manager)
+    tx.guard_rule("only a manager publishes or withdraws", is_published_by_manager)
+
+    is_as_seen = releases.all_changes(before.releases, (_, was, now) => {
+      if was is none and now is some(release) {
+        before.drafts.get(release.draft)
+          == Draft { revision: release.revision, prices: release.prices }
+      } else {
+        true
+      }
+    })
+
+    kept_as_seen =
+      tx.keeps_rule("a release has the prices of the revision that it names", is_as_seen)
+    proved require kept_as_seen
+
+    is_fixed = releases.all_changes(before.releases, (_, was, now) => {
+      earlier = was else return true
+      now is some(later)
+        and later == Release { ..earlier, withdrawn: earlier.withdrawn else later.withdrawn }
+    })
+
+    kept_fixed = tx.keeps_rule("a release only changes by being withdrawn", is_fixed)
+    proved require kept_fixed
+
+    all_fit = editions.all_changes(before.editions, ((code, ends), _, now) => {
+      edition = now else return true
+      after.matches_release(code, ends, edition) and after.is_alone(code, edition.starts, ends)
+    })
+
+    tx.guard_rule("an edition matches its release, and overlaps no other", all_fit)
+
+    all_last = editions.all_changes(before.editions, ((_, ends), was, _) => {
+      edition = was else return true
+      ends <= tx.now or releases.read(edition.release, it => it.withdrawn is not none) == true
+    })
+
+    tx.guard_rule("an edition lasts until it ends or is withdrawn", all_last)
   }
+}
+
+fn State.matches_release(self, code: Str, ends: Moment, edition: Edition) -> Bool {
+  branch = @branches.get(code) else return false
+  matches = @releases.read(edition.release, release => {
+    release.starts == edition.starts
+      and release.ends == ends
+      and release.withdrawn is none
+      and release.prices.table.currency == branch.currency
+  })
+
+  matches == true
+}
+
+// Of the editions that end after `starts`, this one has to come first, and the next start after it.
+fn State.is_alone(self, code: Str, starts: Moment, ends: Moment) -> Bool {
+  nearest = @editions.all().under(code).after((code, starts)).limit(2).to_list()
+  nearest.all(((key, edition)) => key.1 == ends or edition.starts >= ends)
 }

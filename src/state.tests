@@ -1,8 +1,10 @@
 // These tests break each rule in `State.rules` on purpose. The routes never do, so nothing else
 // would notice if a rule were weakened or removed.
 
+import ./model { hour }
 import ./prices { Band, Method, PriceTable }
 
+const signature = Signature { by: "mara", at: hour(0) }
 const deira = Branch { name: "Deira", currency: "AED", time_zone: "Asia/Dubai" }
 
 fn sample_prices(name: Name) -> SoundTable {
@@ -12,10 +14,24 @@ fn sample_prices(name: Name) -> SoundTable {
   passed
 }
 
+fn add_release(edit state: State, id: Str, starts: Int, ends: Int, table: Name = "March") {
+  state.editions.put(("deira", hour(ends)), Edition { release: id, starts: hour(starts) })
+  state.releases.put(id, Release {
+    draft: "d",
+    revision: 1,
+    prices: sample_prices(table),
+    branches: ["deira"],
+    starts: hour(starts),
+    ends: hour(ends),
+    scheduled: signature,
+  })
+}
+
 fn sample_state() -> State {
   var state = State {}
   state.branches.put("deira", deira)
   state.drafts.put("d", Draft { revision: 1, prices: sample_prices("March") })
+  add_release(edit state, "r", 10, 20)
   state
 }
 
@@ -58,4 +74,43 @@ test "an edited draft gets a new revision" {
     is none
   expect broken_rule(:pricing, state => state.drafts.put("d", edited))
     == "an edited draft gets a new revision"
+}
+
+test "only a manager publishes or withdraws" {
+  expect broken_rule(:manager, state => add_release(edit state, "s", 20, 30)) is none
+  expect broken_rule(:pricing, state => add_release(edit state, "s", 20, 30))
+    == "only a manager publishes or withdraws"
+}
+
+test "a release has the prices of the revision that it names" {
+  expect broken_rule(:manager, state => add_release(edit state, "s", 20, 30, "April"))
+    == "a release has the prices of the revision that it names"
+}
+
+test "a release only changes by being withdrawn" {
+  rule = "a release only changes by being withdrawn"
+  april = sample_prices("April")
+  expect broken_rule(:manager, state => {
+    _ = state.releases.update("r", it => { it.withdrawn = signature })
+  }) is none
+
+  expect broken_rule(:manager, state => {
+    _ = state.releases.update("r", it => { it.prices = april })
+  }) == rule
+
+  expect broken_rule(:manager, state => state.releases.remove("r")) == rule
+}
+
+test "an edition matches its release, and overlaps no other" {
+  rule = "an edition matches its release, and overlaps no other"
+  (starts, ends) = each((5, 11), (19, 25), (12, 18), (5, 25))
+  expect broken_rule(:manager, state => add_release(edit state, "s", starts, ends)) == rule
+
+  too_late = Edition { release: "r", starts: hour(30) }
+  expect broken_rule(:manager, state => state.editions.put(("deira", hour(40)), too_late)) == rule
+}
+
+test "an edition lasts until it ends or is withdrawn" {
+  expect broken_rule(:manager, state => state.editions.remove(("deira", hour(20))))
+    == "an edition lasts until it ends or is withdrawn"
 }

@@ -47,8 +47,7 @@ pub spec fn BackwardStep.is_real(self, method: Method, coin: Coin) -> Bool {
 }
 
 // A table with no backward step. Only these are saved, and each is checked again as it's loaded.
-pub type SoundTable { pub readonly table: PriceTable }
-  claim in_table(@table).is_empty()
+pub type SoundTable { pub readonly table: PriceTable } where in_table(table).is_empty()
   claim every method in @table.methods { never_steps_back(method, @table.smallest_coin) }
 
 pub SoundTable is store.Row
