@@ -1,6 +1,8 @@
 // Who may do what. A handler's first parameter is one of the callers here.
+import error
 import server/http
 import server/verbs
+import ./state { Branch, State }
 
 pub const pricing_rank = 1
 pub const manager_rank = 2
@@ -16,3 +18,12 @@ pub table Role | rank: Int {
 pub type Pricer = verbs.HasRole<Text, pricing_rank>
 pub type Manager = verbs.HasRole<Text, manager_rank>
 pub type Admin = http.Staff<Text>
+
+// An agent sees only their own branch, and everyone else sees them all.
+pub fn branch(state: State, caller: http.SignedIn<Text>, code: Str) -> Branch {
+  if caller.role < pricing_rank and state.agent_branches.get(caller.id) != code {
+    fail error.forbidden("That isn't your branch.")
+  }
+
+  error.found(state.branches.get(code))
+}

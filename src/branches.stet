@@ -2,16 +2,19 @@
 import error
 import json { Json }
 import tzdata
-import server/http { Request, Response }
+import server/http { Request, Response, SignedIn }
 import server/verbs { Verbs }
 import ./access { Manager, Pricer }
+import ./cards { Card }
 import ./names { BranchCode, Currency, Name }
 import ./paging { Page, Wanted }
+import ./sheets { Sheet }
 import ./state { Branch, database }
 
 pub fn add_routes(edit router: http.Router<Text>) {
   router.read("GET /branches", list)
   router.write("PUT /branches/:code", save)
+  router.read("GET /branches/:code/card", show_card)
 }
 
 data BranchReply is Json { code: Text, name: Text, currency: Text, time_zone: Text }
@@ -47,5 +50,36 @@ fn save(manager: Manager, request: Request, code: BranchCode, form: BranchForm) 
 
     state.branches.put(code, branch)
     http.json_of(if earlier is none { 201 } else { 200 }, BranchReply(code, branch))
+  })
+}
+
+data CardReply is Json {
+  branch: BranchReply,
+  release: Text,
+  issued_at: Moment,
+  expires_at: Moment,
+  expires_local: Text,
+  prices: Sheet,
+}
+
+fn show_card(caller: SignedIn<Text>, request: Request, code: BranchCode) -> CardReply {
+  (branch, card) = current_card(caller, request, code)
+  CardReply {
+    branch: BranchReply(code, branch),
+    release: card.release,
+    issued_at: card.issued_at,
+    expires_at: card.expires_at,
+    expires_local: branch.local_time(card.expires_at),
+    prices: card.prices,
+  }
+}
+
+fn current_card(caller: SignedIn<Text>, request: Request, code: Str) -> (Branch, Card) {
+  now = Clock.now()
+  database.read(request, state => {
+    branch = access.branch(state, caller, code)
+    card = cards.issue(state, code, now)
+      else fail error.new(404, "No release is in force at this branch.", code: "no_release")
+    (branch, card)
   })
 }

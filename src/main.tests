@@ -1,7 +1,8 @@
 // These tests run the real server on a simulated network, disk and clock.
 import json
 import tasks
-import server/scenarios { Reply, TestClient, anonymous, as_user, kill, start }
+import time
+import server/scenarios { Reply, TestClient, anonymous, as_user, kill, start, wait }
 
 with scenarios
 
@@ -292,5 +293,103 @@ test "whatever fails, an acknowledged release is kept, and a retry doesn't repea
 
     expect schedule(manager, draft, none, 20, ["deira", "satwa"]).status() == 201
     expect office.pricer.get("/releases").int_at("items.size") == 1
+  })
+}
+
+// The server's clock can be a millisecond behind the scene's, so cards.tests has the exact moments.
+fn wait_past(text: Str) {
+  moment = time.parse(text) else panic("that isn't a time")
+  wait(moment - Clock.now() + 1s)
+}
+
+test "a card follows the calendar, and expires when its prices next change" {
+  with_server(() => {
+    office = open_office()
+    first = schedule(office.manager, office.draft(march), 2, 5).text_at("id")
+    second = schedule(office.manager, office.draft(april), 5, 6).text_at("id")
+    expect office.agent.get("/branches/deira/card").text_at("error") == "no_release"
+
+    kill()
+    start([])
+    days = [
+      (2, first, "348.500"),
+      (3, first, "333.500"),
+      (4, first, "348.500"),
+      (5, second, "327.500"),
+    ]
+    for (day, release, payment) in days {
+      wait_past(midnight(day))
+      card = office.agent.get("/branches/deira/card")
+      expect card.text_at("release") == release
+      expect card.json_at("prices.methods.0.examples.0.quote.payment") == payment
+      expect card.text_at("expires_at") == midnight(day + 1)
+      expect card.text_at("expires_local") == "{day + 1} Mar 2027 04:00 (UTC+04:00)"
+      expect card.header("cache-control").contains("no-store")
+    }
+
+    wait_past(midnight(6))
+    expect office.agent.get("/branches/deira/card").text_at("error") == "no_release"
+    expect office.manager.post("/releases/{second}/withdraw", "").text_at("error") == "already_over"
+
+    third = schedule(office.manager, office.draft(march), none, 9).text_at("id")
+    expect office.agent.get("/branches/deira/card").text_at("release") == third
+  })
+}
+
+test "each branch has its own edition, and an agent sees only theirs" {
+  with_server(() => {
+    office = open_office()
+    expect put_branch(office.manager, "deira-2").status() == 201
+    expect schedule(office.manager, office.draft(april), none, 9, ["deira-2", "satwa"]).status()
+      == 201
+    expect office.agent.get("/branches/deira/card").status() == 404
+    expect schedule(office.manager, office.draft(march), none, 2).status() == 201
+
+    card = office.agent.get("/branches/deira/card")
+    expect card.text_at("prices.name") == "March" and card.text_at("expires_at") == midnight(2)
+    expect office.pricer.get("/branches/satwa/card").text_at("prices.name") == "April"
+    expect office.agent.get("/branches/satwa/card").status() == 403
+    expect anonymous().get("/branches/deira/card").status() == 401
+  })
+}
+
+test "cards that are fetched while a release is replaced are wholly old or wholly new" {
+  with_server(() => {
+    office = open_office()
+    old_id = schedule(office.manager, office.draft(march), none, 9).text_at("id")
+    old_card = office.agent.get("/branches/deira/card")
+    draft = office.draft(april)
+
+    replies = simulate(only: [], () => tasks.map_index(4, i => {
+      if i > 0 { return office.agent.get("/branches/deira/card") }
+      expect office.manager.post("/releases/{old_id}/withdraw", "").status() == 200
+      expect office.agent.get("/branches/deira/card").text_at("error") == "no_release"
+      expect schedule(office.manager, draft, none, 2).status() == 201
+      office.agent.get("/branches/deira/card")
+    }))
+
+    new_card = replies[0]
+    expect new_card.text_at("prices.name") == "April"
+    for reply in replies[1..] {
+      if reply.status() == 404 { continue }  // It came between the two releases.
+      whole = if reply.text_at("release") == old_id { old_card } else { new_card }
+      for field in ["release", "expires_at", "prices"] {
+        expect reply.json_at(field) == whole.json_at(field)
+      }
+    }
+  })
+}
+
+test "a release can end at the last moment that can be written" {
+  with_server(() => {
+    office = open_office()
+    plan =
+      json.object().put("draft", office.draft(march)).put("revision", 1).put("branches", ["deira"])
+    expect office.manager.post("/releases", plan.put("ends", "9999-12-31T23:59:59Z").finish())
+        .status()
+      == 201
+    wait_past(midnight(4))
+    expect office.agent.get("/branches/deira/card").text_at("expires_at")
+      == "9999-12-31T23:59:59.000Z"
   })
 }

@@ -1,5 +1,6 @@
 // The stored data, and the rules that every change to it follows.
 import error
+import tzdata
 import server/saved_state { Tx }
 import server/store
 import ./access { Role }
@@ -7,6 +8,14 @@ import ./names { BranchCode, Currency, Name }
 import ./steps { SoundTable }
 
 pub data Branch { name: Name, currency: Currency, time_zone: Text }
+
+// Dropping the seconds can only make an expiry look earlier. The offset tells apart the two hours
+// that look the same when the clocks go back.
+pub fn Branch.local_time(self, at: Moment) -> Text {
+  zone = tzdata.load(@time_zone) else panic("the zone was checked when the branch was saved")
+  zone.format("%-d %b %Y %H:%M (UTC%:z)", at)
+}
+
 pub data Draft { revision: Int, prices: SoundTable }
 
 // It has the manager's name and not their id, since it outlives their account.

@@ -1,0 +1,52 @@
+// A rate card: one release's prices as they stand now, and how long they can be relied on.
+import ./sheets { Sheet }
+import ./state { Release, State }
+
+// Only `issue` makes one, so no route can put a card together from several reads.
+pub type Card {
+  pub readonly release: Text,
+  pub readonly issued_at: Moment,
+  pub readonly expires_at: Moment,
+  pub readonly prices: Sheet,
+}
+
+// The promise to agents: all of the card is this release's, and is right until it expires.
+spec fn Card.is_from(self, release: Release) -> Bool {
+  release.withdrawn is none
+    and release.starts <= @issued_at < @expires_at <= release.ends
+    and every at: Moment {
+      if @issued_at <= at < @expires_at { @prices.is_right(release.prices.table, at) }
+    }
+}
+
+// Returns none if no release is in force at the branch.
+pub fn issue(state: State, code: Str, now: Moment) -> Card? {
+  claim if result is some(card) {
+    card.issued_at == now
+      and state.releases.row(card.release) is some(named)
+      and card.is_from(named)
+  }
+
+  edition = try state.next_edition(code, now)
+  release = state.releases.get(edition.release) else panic("releases are never removed")
+  if release.withdrawn is not none or release.ends <= now {
+    panic("an edition ends with its release")
+  }
+
+  if now < release.starts { return none }
+
+  table = release.prices.table
+  prices = Sheet(release.prices, now)
+  expires_at = match sheets.next_change(table, now) {
+    some(change) => min(change, release.ends)
+    none => release.ends
+  }
+
+  prove every at: Moment {
+    if now <= at < expires_at { prices.is_right(table, at) }
+  } by {
+    sheets.stays_right(prices, table, now, at)
+  }
+
+  Card { release: edition.release, issued_at: now, expires_at, prices }
+}
