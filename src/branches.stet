@@ -3,11 +3,13 @@ import error
 import json { Json }
 import tzdata
 import server/http { Request, Response, SignedIn }
+import server/page
 import server/verbs { Verbs }
 import ./access { Manager, Pricer }
 import ./cards { Card }
 import ./names { BranchCode, Currency, Name }
 import ./paging { Page, Wanted }
+import ./printing
 import ./sheets { Sheet }
 import ./state { Branch, database }
 
@@ -15,6 +17,7 @@ pub fn add_routes(edit router: http.Router<Text>) {
   router.read("GET /branches", list)
   router.write("PUT /branches/:code", save)
   router.read("GET /branches/:code/card", show_card)
+  router.read("GET /branches/:code/card.html", print_card)
 }
 
 data BranchReply is Json { code: Text, name: Text, currency: Text, time_zone: Text }
@@ -72,6 +75,11 @@ fn show_card(caller: SignedIn<Text>, request: Request, code: BranchCode) -> Card
     expires_local: branch.local_time(card.expires_at),
     prices: card.prices,
   }
+}
+
+fn print_card(caller: SignedIn<Text>, request: Request, code: BranchCode) -> Response {
+  (branch, card) = current_card(caller, request, code)
+  page.html(200, printing.card_page(branch, card))
 }
 
 fn current_card(caller: SignedIn<Text>, request: Request, code: Str) -> (Branch, Card) {

@@ -393,3 +393,21 @@ test "a release can end at the last moment that can be written" {
       == "9999-12-31T23:59:59.000Z"
   })
 }
+
+const sample_table: Str = embed "../sample-table.json"
+
+test "the README's table prints as a page" {
+  with_server(() => {
+    office = open_office()
+    draft = office.draft(sample_table.replace("Dubai standard", "<i>Dubai"))
+    expect schedule(office.manager, draft, none, 9).status() == 201
+    expect office.agent.get("/branches/satwa/card.html").status() == 403
+
+    html = office.agent.get("/branches/deira/card.html").body
+    expect html.contains("Expires 9 Mar 2027 04:00 (UTC+04:00)")
+    expect html.contains("<td>₱5,000.00</td><td><b>AED 344.00</b></td>")
+    expect html.contains("<td>AED 50.00</td><td>AED 999.75</td>")
+    expect html.contains("a bonus of ₱100.00, if you hand over at least AED 500.00")
+    expect not html.contains("Pasko") and not html.contains("<i>")
+  })
+}
