@@ -15,3 +15,23 @@
 4. Everything on my rate card comes from one release.
 5. My rate card stays right until its expiry time, unless a manager withdraws its release.
 6. Only a manager puts prices in front of customers, and they're the prices that the manager saw.
+
+## Other rules
+- Paying more for the same pesos isn't a backward step.
+- A table is checked for all time, even outside any release. So a step that a promotion hides for a
+  while is refused, and so is one in a promotion that's already over.
+- A refusal lists each boundary once, with the first period in which it steps backward.
+- A table has up to 20 methods and 30 example amounts, and a method up to 50 bands and 20
+  promotions. Without `example_pesos`, they're 1,000, 5,000, 10,000, 20,000 and 50,000.
+- Amounts go up to a billion, and rates up to 10,000. The sender's money and percentages have up to
+  three places, pesos two and rates six. A number that needs more is refused, and never rounded.
+- A band has to charge less than its first payment, and a table's methods need different names.
+- A release has 1 to 5,000 branches, which all take its table's currency. It can't start in the past
+  or overlap another at the same branch. To replace one early, withdraw it first.
+- A withdrawal covers all of a release's branches, and is final. A branch with no release in force
+  has no card, and never falls back on an older one.
+- Releases are kept for good. A branch can't be removed or change its currency.
+- A manager may release a table that they drafted themselves.
+- An admin chooses each person's first password, so could sign in as them until they change it. To
+  change someone's role or branch, or for a forgotten password, remove them and add them again. An
+  admin can't be removed.
