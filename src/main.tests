@@ -2,6 +2,8 @@
 import json
 import tasks
 import time
+import server/access_test { Customer }
+import server/request_search
 import server/scenarios { Reply, TestClient, anonymous, as_user, kill, start, wait }
 
 with scenarios
@@ -410,4 +412,50 @@ test "the README's table prints as a page" {
     expect html.contains("a bonus of ₱100.00, if you hand over at least AED 500.00")
     expect not html.contains("Pasko") and not html.contains("<i>")
   })
+}
+
+// Everyone works for one company, so a "customer" here is a branch and the people around it.
+fn set_up_branch(name: Str) -> Customer {
+  (admin, code) = (log_in("root"), name.lower_ascii())
+  _ = put_branch(admin, code)
+  _ = put_branch(admin, "{code}-kiosk")
+  _ = add_user(admin, "{name}-manager", :manager)
+  _ = add_user(admin, "{name}-pricer", :pricing)
+  _ = add_user(admin, "{name}-agent", :agent, code)
+  _ = log_in("{name}-agent").post(
+    "/password",
+    json.object()
+      .put("password", "{name}-agent password")
+      .put("new_password", "{name}-agent password")
+      .finish(),
+  )
+  (manager, pricer, agent) =
+    (log_in("{name}-manager"), log_in("{name}-pricer"), log_in("{name}-agent"))
+
+  draft = pricer.post("/drafts", march.replace("March", name)).text_at("id")
+  _ = schedule(manager, draft, none, 5, [code, "{code}-kiosk"])
+  _ = manager.post("/releases/{schedule(manager, draft, 5, 9, [code]).text_at("id")}/withdraw", "")
+  _ = pricer.put("/drafts/{pricer.post("/drafts", march).text_at("id")}?revision=1", april)
+
+  Customer {
+    people: [admin, manager, pricer, agent],
+    refused: [
+      (manager, "/users/*"),
+      (pricer, "/users/*"),
+      (pricer, "POST PUT DELETE /* except /drafts/* /login /logout /password"),
+      (
+        agent,
+        "/* except /branches/:code/card /branches/:code/card.html /login /logout /password /healthz",
+      ),
+    ],
+  }
+}
+
+test "each route refuses the roles below it" {
+  set_time_limit(5m)
+  access_test.run(with_server, set_up_branch, [:shared("/*")])
+}
+
+test "no sequence of requests breaks a rule or panics" (seed: request_search.Seed) {
+  request_search.run(with_server, seed, set_up_branch)
 }
