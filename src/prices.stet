@@ -72,17 +72,24 @@ fn Promotion.is_in_whole(self, coin: Coin) -> Bool {
   money.is_whole(@from, coin) and money.is_whole(@fee_off, coin)
 }
 
-pub fn Method.min_payment(self) -> Amount { @bands[0].from }
+pub fn Method.min_payment(self) -> Amount {
+  claim every band in @bands { result <= band.from }
+  claim any band in @bands { result == band.from }
+
+  @bands[0].from
+}
 
 pub fn Method.accepts(self, coin: Coin, payment: Money) -> Bool {
   @min_payment() <= payment <= @max_payment and money.is_whole(payment, coin)
 }
 
-pub fn Promotion.covers(self, payment: Money) -> Bool {
+fn Promotion.covers(self, payment: Money) -> Bool {
   @from <= payment and not (@up_to is some(last) and payment > last)
 }
 
 pub fn Promotion.is_running(self, at: Moment) -> Bool {
+  claim result == in_time(self, at)
+
   not (@starts is some(start) and at < start) and not (@ends is some(end) and at >= end)
 }
 
@@ -151,6 +158,8 @@ fn Method.band_for(self, payment: Amount) -> Band {
 data Perks { fee_off: Amount = 0, extra_rate: Rate = 0, bonus: Bonus = 0 }
 
 fn Promotion.perks(self) -> Perks {
+  claim result.fee_off == @fee_off and result.extra_rate == @extra_rate and result.bonus == @bonus
+
   Perks { fee_off: @fee_off, extra_rate: @extra_rate, bonus: @bonus }
 }
 
