@@ -19,12 +19,6 @@ pub type Percent = Percentage where 0 <= it <= 100
 
 pub fn is_whole(amount: Money, coin: Coin) -> Bool { amount.units % coin.units == 0 }
 
-pub proof fn a_coin_apart(less: Money, more: Money, coin: Coin) {
-  require 0 <= less < more, is_whole(less, coin), is_whole(more, coin)
-
-  claim less <= more - coin and is_whole(more - coin, coin)
-}
-
 // Takes a percentage of an amount, rounded down to a whole coin.
 pub fn percent_of(amount: Amount, percent: Percent, coin: Coin) -> Amount {
   claim result.units * 100_000 <= amount.units * percent.units

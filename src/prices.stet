@@ -131,7 +131,6 @@ pub fn Method.quote(self, coin: Coin, payment: Amount, at: Moment) -> Quote {
   band = @band_for(payment)
   var best = band.quote(coin, @payout_step, payment, Perks {}), chosen: Size? = none
   for index, promotion in @promotions {
-    invariant best.payment == payment
     invariant best.delivers.units
       == best_centavos(band, @promotions[..index], coin, @payout_step, payment.units, at)
 
@@ -173,8 +172,6 @@ fn Band.quote(self, coin: Coin, payout_step: PesoAmount, payment: Amount, perks:
   claim 0 <= result.fee < payment
 
   full_fee = @fee + money.percent_of(payment, @fee_percent, coin)
-  proof mul_monotonic(@from.units, payment.units, 100_000 - @fee_percent.units)
-  prove full_fee < payment
   fee = full_fee - min(perks.fee_off, full_fee)  // A discount can waive the fee, but no more.
   rate = @rate + perks.extra_rate
   delivers = money.round_down(money.exchange(payment - fee, rate) + perks.bonus, payout_step)

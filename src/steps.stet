@@ -103,7 +103,6 @@ fn step_at(method: Method, coin: Coin, payment: Money, periods: [Moment]) -> Bac
     every start in periods { not drops(method, coin, payment.units, start) }
   }
 
-  proof money.a_coin_apart(method.min_payment(), payment, coin)
   for start in periods {
     smaller = method.quote(coin, payment - coin, start)
     larger = method.quote(coin, payment, start)
@@ -141,8 +140,12 @@ fn boundaries(method: Method, coin: Coin) -> List<Money> {
 
   prove every edge in edges { money.is_whole(edge, coin) }
 
+  // Every boundary is among the edges, and only those outside the method's limits are dropped.
+  prove lists_boundaries(edges, method, coin)
+
   var found = edges.filter(edge => method.min_payment() < edge <= method.max_payment).sorted()
   found.dedup()
+  prove every edge in edges { lists(found, method, edge) }  // This keeps the proof quick.
   found
 }
 

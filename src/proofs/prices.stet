@@ -45,9 +45,12 @@ proof fn best_rises(
   claim best_centavos(band, promotions, coin, step, paid, at)
     <= best_centavos(band, promotions, coin, step, paid + coin.units, at)
 
+  // The plain price rises with the payment.
   formula_rises(band, Perks {}, coin, step, paid)
   if promotions.last() is some(last) {
     best_rises(band, promotions[..promotions.size - 1], coin, step, paid, at)
+
+    // So does each promotion's, and hence the best of them.
     formula_rises(band, last.perks(), coin, step, paid)
   }
 }

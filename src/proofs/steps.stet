@@ -63,7 +63,6 @@ proof fn coin_by_coin(
   claim method.centavos_for(coin, less.units, at) <= method.centavos_for(coin, more.units, at)
 
   if less < more {
-    money.a_coin_apart(less, more, coin)
     coin_by_coin(method, coin, payments, periods, less, more - coin, at)
     one_coin(method, coin, payments, periods, more, at)
   }
@@ -85,12 +84,12 @@ proof fn one_coin(
   if payments.has(payment) {
     start = period_of(periods, at)
     prices.same_between_changes(method, coin, payment.units, start, at)
+
+    // The smaller payment also delivers what it did when the two were compared.
     prices.same_between_changes(method, coin, payment.units - coin.units, start, at)
   } else {
     prove every limit: money.Amount {
       if money.is_whole(limit, coin) and limit < payment { limit <= payment - coin }
-    } by {
-      money.a_coin_apart(limit, payment, coin)
     }
 
     prices.rises_on_same_terms(method, coin, payment.units - coin.units, at)
