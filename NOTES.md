@@ -7,6 +7,9 @@
   withdrawing it, so that a wrong rate can be stopped. Nobody tells the agents who have already
   fetched a card, so the manager has to.
 - **Do promotions add up?** Here they don't. A sender gets the one that delivers the most.
+- **When are two methods the same?** Here only when their names read alike, as below. "Cash pickup"
+  and "Cash collection" are checked apart, and so are names that differ by a look-alike letter from
+  another alphabet. A fixed list of methods would close that.
 
 ## Rules that must always hold
 1. I never pay more and have less arrive by the same method, whichever promotions are running.
@@ -25,7 +28,10 @@
   promotions. Without `example_pesos`, they're 1,000, 5,000, 10,000, 20,000 and 50,000.
 - Amounts go up to a billion, and rates up to 10,000. The sender's money and percentages have up to
   three places, pesos two and rates six. A number that needs more is refused, and never rounded.
-- A band has to charge less than its first payment, and a table's methods need different names.
+- A band has to charge less than its first payment.
+- A table's methods need names that differ by more than case, spaces, hyphens, invisible characters
+  or forms such as full-width letters. A saved draft that breaks this can't be released until it's
+  revised. A release that breaks it runs on until it ends or is withdrawn.
 - A release has 1 to 5,000 branches, which all take its table's currency. It can't start in the past
   or overlap another at the same branch. To replace one early, withdraw it first.
 - A withdrawal covers all of a release's branches, and is final. A branch with no release in force

@@ -96,6 +96,7 @@ fn if_sound(
   table: PriceTable,
   save: fn(SoundTable) -> Response fails error.Error,
 ) -> Response {
+  error.check(table.has_distinct_methods(), "A table can't list a method twice.")
   match request.compute(() => steps.judge(table)) {
     :sound(prices) => save(prices)
     :refused(found) => {

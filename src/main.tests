@@ -147,6 +147,19 @@ test "a table with a backward step is refused, and nothing is saved" {
   })
 }
 
+test "a table can't list a method twice by spelling it two ways" {
+  with_server(() => {
+    pricer = open_office().pricer
+    twice = march.replace("Bank", "cash  PICKUP")
+    refusal = pricer.post("/drafts", twice)
+    expect refusal.status() == 400 and refusal.contains("a method twice")
+
+    id = pricer.post("/drafts", march).text_at("id")
+    expect pricer.put("/drafts/{id}?revision=1", twice).status() == 400
+    expect pricer.get("/drafts").int_at("items.size") == 1
+  })
+}
+
 test "a draft is saved, revised and deleted by pricing staff, and hidden from agents" {
   with_server(() => {
     Office { pricer, agent, .. } = open_office()

@@ -57,6 +57,12 @@ pub data PriceTable {
 pub PriceTable is Json
 
 // Two entries for one method would each be checked alone, and could hide a step between them.
+// This is stricter than the table's `where`, which also has to pass the tables that are already
+// saved, or the server wouldn't start.
+pub fn PriceTable.has_distinct_methods(self) -> Bool {
+  Set.of(@methods.map(method => names.as_read(method.name))).size == @methods.size
+}
+
 fn have_different_names(methods: [Method]) -> Bool {
   Set.of(methods.map(method => unicode.name_key(method.name))).size == methods.size
 }

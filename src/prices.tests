@@ -72,3 +72,23 @@ test "a malformed table is refused, with the reason" {
 
   panic("the table was accepted")
 }
+
+fn can_go_beside_cash(name: Name) -> Bool {
+  methods: List<Method> = [cash, Method { ..cash, name }]
+  PriceTable { name: "Test", currency: "AED", smallest_coin: coin, methods }.has_distinct_methods()
+}
+
+test can_go_beside_cash {
+  "cash  PICKUP"        => false
+  "Cash\tpickup"        => false
+  "Cash\u{a0}pickup"    => false
+  "Cash pick\u{200b}up" => false
+  "Cash pickup\u{1}"    => false
+  "Cash pick-up"        => false
+  "Cash pick up"        => false
+  "\u{ff23}ash pickup"  => false
+  "Cash pickup+"        => true
+  "Cash pickup 2"       => true
+  "Cash pickup (Cebu)"  => true
+  "現金受取"            => true
+}

@@ -80,6 +80,7 @@ fn schedule(manager: Manager, request: Request, plan: Plan) -> Response {
       scheduled: sign(tx),
     }
 
+    error.check(release.prices.table.has_distinct_methods(), "The draft lists a method twice.")
     for index, code in release.branches {
       check_branch(state, code, release) catch e { fail error.with_field(e, "branches[{index}]") }
     }

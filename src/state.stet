@@ -93,6 +93,18 @@ pub State is saved_state.Stored {
 
     tx.guard_rule("an edited draft gets a new revision", is_revised)
 
+    are_distinct = drafts.all_new_values(
+      before.drafts,
+      it => it.prices,
+      it => it.table.has_distinct_methods(),
+    )
+      and releases.all_new_values(
+        before.releases,
+        it => it.prices,
+        it => it.table.has_distinct_methods(),
+      )
+    tx.guard_rule("no new table has two methods that read alike", are_distinct)
+
     is_manager = tx.role >= access.manager_rank
     is_published_by_manager = releases.all_changes(before.releases, (_, _, _) => is_manager)
       and editions.all_changes(before.editions, (_, _, _) => is_manager)

@@ -35,9 +35,18 @@ fn sample_state() -> State {
   state
 }
 
+// Withdraws the sample state's release.
+fn withdraw(edit state: State) {
+  _ = state.releases.update("r", it => { it.withdrawn = signature })
+  state.editions.remove(("deira", hour(20)))
+}
+
 // Returns the name of the rule that refuses this edit of the sample state, if any does.
 fn broken_rule(role: Role, make_edit: fn(edit State)) -> Text? {
-  before = sample_state()
+  broken_rule_from(sample_state(), role, make_edit)
+}
+
+fn broken_rule_from(before: State, role: Role, make_edit: fn(edit State)) -> Text? {
   var after = copy before, tx = saved_state.fake_tx("ann", Moment.epoch(), role.rank)
   make_edit(edit after)
   saved_state.run_rules(before, after, edit tx)
@@ -74,6 +83,27 @@ test "an edited draft gets a new revision" {
     is none
   expect broken_rule(:pricing, state => state.drafts.put("d", edited))
     == "an edited draft gets a new revision"
+}
+
+test "no new table has two methods that read alike" {
+  rule = "no new table has two methods that read alike"
+  table = sample_prices("March").table
+  methods = table.methods + [Method { ..table.methods[0], name: "B ank" }]
+  :sound(prices) = steps.judge(PriceTable { ..table, methods }) else panic("it has no steps")
+  twice = Draft { revision: 1, prices }
+  expect broken_rule(:pricing, state => state.drafts.put("e", twice)) == rule
+
+  // One that was saved before this rule can't be released.
+  var before = sample_state()
+  before.drafts.put("d", twice)
+  expect broken_rule_from(before, :manager, state => {
+    add_release(edit state, "s", 20, 30)
+    _ = state.releases.update("s", it => { it.prices = prices })
+  }) == rule
+
+  // If it was released already, it can still be withdrawn.
+  _ = before.releases.update("r", it => { it.prices = prices })
+  expect broken_rule_from(before, :manager, state => withdraw(edit state)) is none
 }
 
 test "only a manager publishes or withdraws" {
