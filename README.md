@@ -79,6 +79,8 @@ an `Idempotency-Key` header.
 - A table that's refused for backward steps has one, and each pair of payments that's shown is real.
 - What a payment delivers follows the formula above. A promotion never lowers it, and a fee never
   takes the whole payment.
+- The fee, rate and bonus beside an example or a step are those of the payment's band, with the
+  promotion that's named, if any. That promotion applies, and the working adds up to what arrives.
 - An example's payment delivers its pesos, and no smaller payment does. Each amount that the table
   asks for has an example, unless no payment delivers it.
 - A card's bands, promotions and examples all come from the one release that it names. By that
@@ -90,7 +92,6 @@ an `Idempotency-Key` header.
   that a release leaves a branch early only by being withdrawn.
 - For every card: that its release hasn't ended or been withdrawn.
 
-**Only tested:** finding the right release for a branch, who may read what, the fee, rate and
-promotion that are shown beside a payment, reading and writing JSON, the printed page, local times,
-and what happens in races, crashes and disk failures. test/run.py sends the built server the largest
-table and release that it allows.
+**Only tested:** finding the right release for a branch, who may read what, which method names read
+alike, reading and writing JSON, the printed page, local times, and what happens in races, crashes
+and disk failures. test/run.py sends the built server the largest table and release that it allows.

@@ -11,7 +11,7 @@ pub Example is Json
 // The promise to senders: this payment delivers what's stated, and no smaller one does.
 pub spec fn Example.is_exact(self, method: Method, coin: Coin, at: Moment) -> Bool {
   method.accepts(coin, @quote.payment)
-    and @quote.delivers.units == method.centavos_for(coin, @quote.payment.units, at)
+    and @quote.is_right(method, coin, at)
     and @quote.delivers >= @pesos
     and every less: Money {
       if method.accepts(coin, less) and less < @quote.payment {

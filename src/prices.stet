@@ -127,18 +127,59 @@ pub data Quote {
 
 pub Quote is Json
 
+// The promise to senders: the working shows the terms of the payment's band, and of the promotion
+// that it names if any. That promotion applies, and the working adds up to what arrives.
+pub spec fn Quote.is_right(self, method: Method, coin: Coin, at: Moment) -> Bool {
+  @delivers.units == method.centavos_for(coin, @payment.units, at)
+    and @adds_up(method.payout_step)
+    and band_at(method.bands, @payment.units) is some(band)
+    and if @promotion is some(name) {
+      any promotion in method.promotions {
+        promotion.name == name
+          and in_range(promotion, @payment.units)
+          and in_time(promotion, at)
+          and @has_terms(band, promotion.perks(), coin)
+      }
+    } else {
+      @has_terms(band, Perks {}, coin)
+    }
+}
+
+// The sum that a sender could do from the quote alone. The fee never takes the whole payment.
+spec fn Quote.adds_up(self, step: PesoAmount) -> Bool {
+  total = (@payment.units - @fee.units) * @rate.units / 10_000_000 + @bonus.units
+  0 <= @fee < @payment and @delivers.units == total / step.units * step.units
+}
+
+spec fn Quote.has_terms(self, band: Band, perks: Perks, coin: Coin) -> Bool {
+  share = @payment.units / coin.units * band.fee_percent.units / 100_000 * coin.units
+  @fee.units == max(band.fee.units + share - perks.fee_off.units, 0)
+    and @rate.units == band.rate.units + perks.extra_rate.units
+    and @bonus.units == perks.bonus.units
+}
+
 // Promotions don't add up. The sender gets the one that delivers the most, or the first of a tie.
 pub fn Method.quote(self, coin: Coin, payment: Amount, at: Moment) -> Quote {
   require @accepts(coin, payment)
 
   claim result.payment == payment
   claim result.delivers.units == @centavos_for(coin, payment.units, at)
+  claim result.is_right(self, coin, at)
 
   band = @band_for(payment)
   var best = band.quote(coin, @payout_step, payment, Perks {}), chosen: Size? = none
   for index, promotion in @promotions {
     invariant best.delivers.units
       == best_centavos(band, @promotions[..index], coin, @payout_step, payment.units, at)
+    invariant best.adds_up(@payout_step) and best.promotion is none
+    invariant if chosen is some(i) {
+      i < index
+        and in_range(@promotions[i], payment.units)
+        and in_time(@promotions[i], at)
+        and best.has_terms(band, @promotions[i].perks(), coin)
+    } else {
+      best.has_terms(band, Perks {}, coin)
+    }
 
     if not (promotion.covers(payment) and promotion.is_running(at)) { continue }
     promoted = band.quote(coin, @payout_step, payment, promotion.perks())
@@ -173,6 +214,8 @@ fn Band.quote(self, coin: Coin, payout_step: PesoAmount, payment: Amount, perks:
 
   claim result.payment == payment
   claim result.delivers.units == centavos(self, perks, coin, payout_step, payment.units)
+  claim result.has_terms(self, perks, coin) and result.adds_up(payout_step)
+  claim result.promotion is none
 
   // The fee is never negative, and never takes the whole payment.
   claim 0 <= result.fee < payment

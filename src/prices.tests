@@ -29,6 +29,19 @@ test "the best running promotion applies alone, and a discount stops at the fee"
   expect cash.quote(coin, 500, hour(1) - 1us).promotion is none
 }
 
+test "a quote names the first of a tie, and no promotion that adds nothing" {
+  idle = Promotion { name: "Idle", bonus: 0.01 }
+  promotions: List<Promotion> = [
+    idle,
+    Promotion { name: "Rate", extra_rate: 1 },
+    Promotion { name: "Bonus", bonus: 100 },
+  ]
+  expect Method { ..cash, promotions }.quote(coin, 115, hour(0))
+    == Quote { payment: 115, fee: 15, rate: 16.2, bonus: 0, delivers: 1_620, promotion: "Rate" }
+  expect Method { ..cash, promotions: [idle] }.quote(coin, 115, hour(0))
+    == Quote { payment: 115, fee: 15, rate: 15.2, bonus: 0, delivers: 1_520 }
+}
+
 test "quotes agree with the model" (sketch: Sketch) {
   method = sketch.method()
   for n in -1..=model.last_hour {

@@ -40,8 +40,8 @@ pub spec fn BackwardStep.is_real(self, method: Method, coin: Coin) -> Bool {
   @method == method.name
     and method.accepts(coin, @smaller.payment)
     and method.accepts(coin, @larger.payment)
-    and @smaller.delivers.units == method.centavos_for(coin, @smaller.payment.units, at)
-    and @larger.delivers.units == method.centavos_for(coin, @larger.payment.units, at)
+    and @smaller.is_right(method, coin, at)
+    and @larger.is_right(method, coin, at)
     and @smaller.payment < @larger.payment
     and @smaller.delivers > @larger.delivers
 }
