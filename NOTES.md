@@ -23,7 +23,8 @@
 - Paying more for the same pesos isn't a backward step.
 - A table is checked for all time, even outside any release. So a step that a promotion hides for a
   while is refused, and so is one in a promotion that's already over.
-- A refusal lists each boundary once, with the first period in which it steps backward.
+- A refusal lists each boundary once, with the first period in which it steps backward. A period
+  ends when any of the method's promotions starts or ends, so the step may go on after its `until`.
 - A table has up to 20 methods and 30 example amounts, and a method up to 50 bands and 20
   promotions. Without `example_pesos`, they're 1,000, 5,000, 10,000, 20,000 and 50,000.
 - Amounts go up to a billion, and rates up to 10,000. The sender's money and percentages have up to

@@ -76,7 +76,9 @@ an `Idempotency-Key` header.
 **Proved,** for every table, payment and moment:
 - Under a table that's accepted, paying more never delivers less by the same method. Only such
   tables can be saved or released.
-- A table that's refused for backward steps has one, and each pair of payments that's shown is real.
+- A table that's refused for backward steps has one. Each pair of payments that's shown delivers
+  what's shown from its `since` up to its `until`, which is when one of the method's promotions next
+  starts or ends. That pair doesn't step backward any earlier.
 - What a payment delivers follows the formula above. A promotion never lowers it, and a fee never
   takes the whole payment.
 - The fee, rate and bonus beside an example or a step are those of the payment's band, with the

@@ -104,8 +104,12 @@ pub fn Method.changes(self) -> List<Moment> {
   @promotions.filter_map(it => it.starts) + @promotions.filter_map(it => it.ends)
 }
 
+pub spec fn Method.changes_at(self, at: Moment) -> Bool {
+  any promotion in @promotions { promotion.starts == at or promotion.ends == at }
+}
+
 pub fn Method.next_change(self, after: Moment) -> Moment? {
-  claim if result is some(change) { change > after }
+  claim if result is some(change) { change > after and @changes_at(change) }
   claim every later: Moment {
     if after <= later and not (result is some(change) and change <= later) {
       @has_same_promotions(after, later)

@@ -11,7 +11,8 @@ import ./money { Coin, Money }
 import ./prices { Method, PriceTable, Quote }
 
 // `larger` is one coin more than `smaller`, and delivers less. `since` and `until` give the first
-// period in which that's so, and are none where that period has no limit.
+// period in which that's so, and are none where that period has no limit. A period ends when one of
+// the method's promotions starts or ends, so the step may go on after `until`.
 pub data BackwardStep {
   method: Text,
   smaller: Quote,
@@ -34,16 +35,41 @@ pub spec fn never_steps_back(method: Method, coin: Coin) -> Bool {
   }
 }
 
-// Says that a sender could really make both payments, and would get what the step shows.
+// Says that a sender could really make both payments, and would get what the step shows at any
+// moment of its period.
 pub spec fn BackwardStep.is_real(self, method: Method, coin: Coin) -> Bool {
-  at = @since else earliest
   @method == method.name
     and method.accepts(coin, @smaller.payment)
     and method.accepts(coin, @larger.payment)
-    and @smaller.is_right(method, coin, at)
-    and @larger.is_right(method, coin, at)
-    and @smaller.payment < @larger.payment
+    and @smaller.payment.units + coin.units == @larger.payment.units
     and @smaller.delivers > @larger.delivers
+    and @has_first_period(method, coin)
+    and every at: Moment {
+      if @covers(at) {
+        @smaller.is_right(method, coin, at) and @larger.is_right(method, coin, at)
+      }
+    }
+}
+
+spec fn BackwardStep.covers(self, at: Moment) -> Bool {
+  (@since else earliest) <= at and (if @until is some(end) { at < end } else { true })
+}
+
+// There's no such step before `since`, and `until` is the next time that a promotion starts or
+// ends.
+spec fn BackwardStep.has_first_period(self, method: Method, coin: Coin) -> Bool {
+  start = @since else earliest
+  (every at: Moment {
+    if at < start { not drops(method, coin, @larger.payment.units, at) }
+  })
+    and (if @until is some(end) { start < end and method.changes_at(end) } else { true })
+    and every at: Moment {
+      if @covers(at) { method.has_same_promotions(start, at) }
+    }
+}
+
+spec fn drops(method: Method, coin: Coin, paid: Int, at: Moment) -> Bool {
+  method.centavos_for(coin, paid, at) < method.centavos_for(coin, paid - coin.units, at)
 }
 
 // A table with no backward step. Only these are saved, and each is checked again as it's loaded.
@@ -96,6 +122,7 @@ fn in_method(method: Method, coin: Coin) -> List<BackwardStep> {
 
 fn step_at(method: Method, coin: Coin, payment: Money, periods: [Moment]) -> BackwardStep? {
   require method.is_in_whole(coin), method.accepts(coin, payment), payment > method.min_payment()
+  proved require lists_periods(periods, method), periods.is_sorted()
 
   claim if result is some(step) {
     step.is_real(method, coin)
@@ -108,6 +135,9 @@ fn step_at(method: Method, coin: Coin, payment: Money, periods: [Moment]) -> Bac
     larger = method.quote(coin, payment, start)
     if larger.delivers < smaller.delivers {
       since = if start == earliest { none } else { some(start) }
+      proof no_earlier_drop(method, coin, periods, start, payment.units)
+      proof lasts_its_period(smaller, method, coin, start)
+      proof lasts_its_period(larger, method, coin, start)
       return BackwardStep {
         method: method.name,
         smaller,
@@ -150,7 +180,7 @@ fn boundaries(method: Method, coin: Coin) -> List<Money> {
 }
 
 fn period_starts(method: Method) -> List<Moment> {
-  claim lists_periods(result, method)
+  claim lists_periods(result, method) and result.is_sorted()
 
   var found = method.changes()
   found.push(earliest)

@@ -30,6 +30,17 @@ test "a promotion that stops short of the largest payment is a step while it run
   expect steps_of([flat], [Promotion { ..capped, up_to: 5_000 }]).is_empty()
 }
 
+test "a step that outlasts a promotion is reported for its first period" {
+  bands: List<Band> = [flat, Band { from: 1_000, fee: 20, rate: 15 }]
+  late = Promotion { name: "Late", starts: hour(3), bonus: 1 }
+  early = Promotion { name: "Early", ends: hour(1), fee_off: 20 }
+  [step] = steps_of(bands, [late]) else panic("expected one")
+  expect step.since is none and step.until == hour(3)
+
+  [hidden_at_first] = steps_of(bands, [late, early]) else panic("expected one")
+  expect hidden_at_first.since == hour(1) and hidden_at_first.until == hour(3)
+}
+
 test "a step is found in the instant between two promotions that hide it" {
   bands: List<Band> = [flat, Band { from: 1_000, fee: 20, rate: 15 }]
   first = Promotion { name: "First", from: 1_000, ends: hour(1_000_000), fee_off: 5 }

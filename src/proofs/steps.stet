@@ -20,10 +20,6 @@ spec fn lists_periods(found: [Moment], method: Method) -> Bool {
   }
 }
 
-spec fn drops(method: Method, coin: Coin, paid: Int, at: Moment) -> Bool {
-  method.centavos_for(coin, paid, at) < method.centavos_for(coin, paid - coin.units, at)
-}
-
 spec fn passes(method: Method, coin: Coin, payments: [Money], periods: [Moment]) -> Bool {
   method.is_in_whole(coin)
     and lists_boundaries(payments, method, coin)
@@ -93,6 +89,30 @@ proof fn one_coin(
     }
 
     prices.rises_on_same_terms(method, coin, payment.units - coin.units, at)
+  }
+}
+
+proof fn no_earlier_drop(method: Method, coin: Coin, periods: [Moment], first: Moment, paid: Int) {
+  require lists_periods(periods, method)
+  require every start in periods {
+    if start < first { not drops(method, coin, paid, start) }
+  }
+
+  claim every at: Moment {
+    if at < first { not drops(method, coin, paid, at) }
+  } by {
+    prices.same_between_changes(method, coin, paid, period_of(periods, at), at)
+    prices.same_between_changes(method, coin, paid - coin.units, period_of(periods, at), at)
+  }
+}
+
+proof fn lasts_its_period(quote: Quote, method: Method, coin: Coin, start: Moment) {
+  require quote.is_right(method, coin, start)
+
+  claim every at: Moment {
+    if method.has_same_promotions(start, at) { quote.is_right(method, coin, at) }
+  } by {
+    prices.same_between_changes(method, coin, quote.payment.units, start, at)
   }
 }
 
