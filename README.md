@@ -88,10 +88,13 @@ an `Idempotency-Key` header.
 - A card's bands, promotions and examples all come from the one release that it names. By that
   release's table, its payments and what they deliver stay right until it expires.
 - A release has the prices of the draft revision that it names, and only changes by being withdrawn.
+- Only a manager or an admin schedules or withdraws a release, or changes a branch. An agent never
+  changes a draft, and only an admin assigns an agent to a branch.
+- An edited draft gets a new revision, and a branch keeps its currency.
 
 **Checked as it runs,** and tested:
-- At every change: that the caller's role allows it, that no branch has two releases at once, and
-  that a release leaves a branch early only by being withdrawn.
+- At every change: that no branch has two releases at once, and that a release leaves a branch early
+  only by being withdrawn.
 - For every card: that its release hasn't ended or been withdrawn.
 
 **Only tested:** finding the right release for a branch, who may read what, which method names read

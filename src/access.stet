@@ -1,6 +1,7 @@
 // Who may do what. A handler's first parameter is one of the callers here.
 import error
 import server/http
+import server/saved_state { Tx }
 import server/verbs
 import ./state { Branch, State }
 
@@ -15,9 +16,24 @@ pub table Role | rank: Int {
   admin        | 3
 }
 
+// The routes and `State.rules` share the ranks, so only this would notice a mistake in one.
+claim every role: Role {
+  (role.rank >= pricing_rank) == (role is not :agent)
+    and (role.rank >= manager_rank) == (role is :manager | :admin)
+    and (role.rank >= Role.admin.rank) == (role is :admin)
+}
+
 pub type Pricer = verbs.HasRole<Text, pricing_rank>
 pub type Manager = verbs.HasRole<Text, manager_rank>
 pub type Admin = http.Staff<Text>
+
+// A route admits its caller before the change begins. `State.rules` goes by the role that the
+// change itself is made with, so each change tests that first.
+pub fn check_role(tx: Tx, least: Role) {
+  claim fails == (tx.role < least.rank)
+
+  if tx.role < least.rank { fail error.forbidden() }
+}
 
 // An agent sees only their own branch, and everyone else sees them all.
 pub fn branch(state: State, caller: http.SignedIn<Text>, code: Str) -> Branch {

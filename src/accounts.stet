@@ -71,6 +71,7 @@ fn add(admin: Admin, request: Request, new: NewUser) -> Response {
   password = members.hash_password(new.password, database)
 
   database.write(request, admin, (state, tx) => {
+    access.check_role(tx, :admin)
     member = members.add_account(edit tx, new.name, password, database).to_member()
     members.set_role(edit tx, member.id, new.role.rank, members.as_staff(admin), database)
     if new.branch is some(code) {
@@ -85,6 +86,7 @@ fn add(admin: Admin, request: Request, new: NewUser) -> Response {
 // An admin can't remove an admin, so there's always one left.
 fn remove(admin: Admin, request: Request, id: Str) -> Response {
   database.write(request, admin, (state, tx) => {
+    access.check_role(tx, :admin)
     members.remove_account(edit tx, id, members.as_staff(admin), database)
     state.agent_branches.remove(id)
     http.empty(204)

@@ -45,7 +45,8 @@ fn save(manager: Manager, request: Request, code: BranchCode, form: BranchForm) 
   )
   branch = Branch { name: form.name, currency: form.currency, time_zone: form.time_zone }
 
-  database.write(request, manager.caller, (state, _) => {
+  database.write(request, manager.caller, (state, tx) => {
+    access.check_role(tx, :manager)
     earlier = state.branches.get(code)
     if earlier is some(saved) and saved.currency != branch.currency {
       fail error.conflict("A branch's currency can't be changed.", code: "currency_is_fixed")

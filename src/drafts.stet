@@ -58,6 +58,7 @@ fn preview(_: Pricer, request: Request, id: Str, when: When) -> Preview {
 fn create(pricer: Pricer, request: Request, table: PriceTable) -> Response {
   if_sound(request, table, prices => {
     database.write(request, pricer.caller, (state, tx) => {
+      access.check_role(tx, :pricing)
       (id, draft) = (tx.new_id(), Draft { revision: 1, prices })
       state.drafts.insert(id, draft)
       http.json_of(201, DraftSummary(id, draft))
@@ -70,7 +71,8 @@ data Seen is http.Query { revision: Int }
 
 fn revise(pricer: Pricer, request: Request, id: Str, seen: Seen, table: PriceTable) -> Response {
   if_sound(request, table, prices => {
-    database.write(request, pricer.caller, (state, _) => {
+    database.write(request, pricer.caller, (state, tx) => {
+      access.check_role(tx, :pricing)
       var draft = state.draft_as_seen(id, seen.revision)
       draft.revision += 1
       draft.prices = prices
@@ -81,7 +83,8 @@ fn revise(pricer: Pricer, request: Request, id: Str, seen: Seen, table: PriceTab
 }
 
 fn delete(pricer: Pricer, request: Request, id: Str) -> Response {
-  database.write(request, pricer.caller, (state, _) => {
+  database.write(request, pricer.caller, (state, tx) => {
+    access.check_role(tx, :pricing)
     if not state.drafts.has(id) { fail error.not_found() }
     state.drafts.remove(id)
     http.empty(204)

@@ -66,6 +66,7 @@ fn schedule(manager: Manager, request: Request, plan: Plan) -> Response {
   error.check(Set.of(plan.branches).size == plan.branches.size, "A branch is listed twice.")
 
   database.write(request, manager.caller, (state, tx) => {
+    access.check_role(tx, :manager)
     starts = plan.starts else tx.now
     error.check(starts >= tx.now, "A release can't start in the past.")
     error.check(plan.ends > starts, "A release has to end after it starts.")
@@ -117,6 +118,7 @@ fn add_editions(edit editions: Editions, id: Str, release: Release, now: Moment)
 
 fn withdraw(manager: Manager, request: Request, id: Str) -> Response {
   database.write(request, manager.caller, (state, tx) => {
+    access.check_role(tx, :manager)
     tx.allow_when_full()  // A wrong rate has to be stoppable even then.
 
     var release = error.found(state.releases.get(id))

@@ -71,27 +71,32 @@ pub State is saved_state.Stored {
     State { branches, agent_branches, drafts, releases, editions } = after
 
     by_manager = branches.all_changes(before.branches, (_, _, _) => tx.role >= access.manager_rank)
-    tx.guard_rule("only a manager changes a branch", by_manager)
+    kept_by_manager = tx.keeps_rule("only a manager changes a branch", by_manager)
+    proved require kept_by_manager
 
     // Releases are scheduled for a branch in its currency.
     same_currency = branches.all_changes(before.branches, (_, was, now) => {
       was is none or was?.currency == now?.currency
     })
 
-    tx.guard_rule("a branch keeps its currency", same_currency)
+    kept_same_currency = tx.keeps_rule("a branch keeps its currency", same_currency)
+    proved require kept_same_currency
 
     by_admin =
       agent_branches.all_changes(before.agent_branches, (_, _, _) => tx.role >= Role.admin.rank)
-    tx.guard_rule("only an admin assigns an agent to a branch", by_admin)
+    kept_by_admin = tx.keeps_rule("only an admin assigns an agent to a branch", by_admin)
+    proved require kept_by_admin
 
     by_pricer = drafts.all_changes(before.drafts, (_, _, _) => tx.role >= access.pricing_rank)
-    tx.guard_rule("an agent never changes a draft", by_pricer)
+    kept_by_pricer = tx.keeps_rule("an agent never changes a draft", by_pricer)
+    proved require kept_by_pricer
 
     is_revised = drafts.all_changes(before.drafts, (_, was, now) => {
       not (was is some(earlier) and now is some(later) and later.revision <= earlier.revision)
     })
 
-    tx.guard_rule("an edited draft gets a new revision", is_revised)
+    kept_is_revised = tx.keeps_rule("an edited draft gets a new revision", is_revised)
+    proved require kept_is_revised
 
     are_distinct = drafts.all_new_values(
       before.drafts,
@@ -108,7 +113,9 @@ pub State is saved_state.Stored {
     is_manager = tx.role >= access.manager_rank
     is_published_by_manager = releases.all_changes(before.releases, (_, _, _) => is_manager)
       and editions.all_changes(before.editions, (_, _, _) => is_manager)
-    tx.guard_rule("only a manager publishes or withdraws", is_published_by_manager)
+    kept_is_published_by_manager =
+      tx.keeps_rule("only a manager publishes or withdraws", is_published_by_manager)
+    proved require kept_is_published_by_manager
 
     is_as_seen = releases.all_changes(before.releases, (_, was, now) => {
       if was is none and now is some(release) {
