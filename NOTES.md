@@ -18,6 +18,9 @@
 4. Everything on my rate card comes from one release.
 5. My rate card stays right until its expiry time, unless a manager withdraws its release.
 6. Only a manager puts prices in front of customers, and they're the prices that the manager saw.
+7. My branch has a card whenever a release that lists it is in force, and never one from a release
+   that's withdrawn or only for other branches.
+8. My branch never has two releases at once.
 
 ## Other rules
 - Paying more for the same pesos isn't a backward step.

@@ -93,8 +93,8 @@ an `Idempotency-Key` header.
 - An edited draft gets a new revision, and a branch keeps its currency.
 
 **Checked as it runs,** and tested:
-- At every change: that no branch has two releases at once, and that a release leaves a branch early
-  only by being withdrawn.
+- At every change: that no branch has two releases at once, that a release reaches just the branches
+  that it lists, and that it leaves them early only by being withdrawn, and then leaves them all.
 - For every card: that its release hasn't ended or been withdrawn.
 
 **Only tested:** finding the right release for a branch, who may read what, which method names read

@@ -146,6 +146,31 @@ pub State is saved_state.Stored {
 
     tx.guard_rule("an edition matches its release, and overlaps no other", all_fit)
 
+    // A release may list thousands of branches, so each list is made into a set once.
+    var listed = Map<Text, Set<Text>>()
+    all_listed = editions.all_changes(before.editions, ((code, _), _, now) => {
+      id = now?.release else return true
+      listed.get_or_insert_by(id, () => after.branches_of(id)).has(code)
+    })
+
+    tx.guard_rule("an edition is at a branch that its release lists", all_listed)
+
+    all_reached = releases.all_changes(before.releases, (id, was, now) => {
+      release = now else return true
+      if was is not none or release.withdrawn is not none { return true }
+      release.branches.all(code => editions.get((code, release.ends))?.release == id)
+    })
+
+    tx.guard_rule("a new release reaches every branch that it lists", all_reached)
+
+    none_left = releases.all_changes(before.releases, (id, _, now) => {
+      release = now else return true
+      release.withdrawn is none
+        or release.branches.all(code => editions.get((code, release.ends))?.release != id)
+    })
+
+    tx.guard_rule("a withdrawal leaves no edition behind", none_left)
+
     all_last = editions.all_changes(before.editions, ((_, ends), was, _) => {
       edition = was else return true
       ends <= tx.now or releases.read(edition.release, it => it.withdrawn is not none) == true
@@ -165,6 +190,10 @@ fn State.matches_release(self, code: Str, ends: Moment, edition: Edition) -> Boo
   })
 
   matches == true
+}
+
+fn State.branches_of(self, id: Str) -> Set<Text> {
+  @releases.read(id, release => Set.of(release.branches.map(code => Text(code)))) else Set()
 }
 
 // Of the editions that end after `starts`, this one has to come first, and the next start after it.

@@ -120,10 +120,7 @@ test "a release has the prices of the revision that it names" {
 test "a release only changes by being withdrawn" {
   rule = "a release only changes by being withdrawn"
   april = sample_prices("April")
-  expect broken_rule(:manager, state => {
-    _ = state.releases.update("r", it => { it.withdrawn = signature })
-  }) is none
-
+  expect broken_rule(:manager, state => withdraw(edit state)) is none
   expect broken_rule(:manager, state => {
     _ = state.releases.update("r", it => { it.prices = april })
   }) == rule
@@ -138,6 +135,27 @@ test "an edition matches its release, and overlaps no other" {
 
   too_late = Edition { release: "r", starts: hour(30) }
   expect broken_rule(:manager, state => state.editions.put(("deira", hour(40)), too_late)) == rule
+}
+
+test "an edition is at a branch that its release lists" {
+  expect broken_rule(:manager, state => {
+    state.branches.put("satwa", deira)
+    state.editions.put(("satwa", hour(20)), Edition { release: "r", starts: hour(10) })
+  }) == "an edition is at a branch that its release lists"
+}
+
+test "a new release reaches every branch that it lists" {
+  expect broken_rule(:manager, state => {
+    state.branches.put("satwa", deira)
+    add_release(edit state, "s", 20, 30)
+    _ = state.releases.update("s", it => { it.branches.push("satwa") })
+  }) == "a new release reaches every branch that it lists"
+}
+
+test "a withdrawal leaves no edition behind" {
+  expect broken_rule(:manager, state => {
+    _ = state.releases.update("r", it => { it.withdrawn = signature })
+  }) == "a withdrawal leaves no edition behind"
 }
 
 test "an edition lasts until it ends or is withdrawn" {
