@@ -91,10 +91,11 @@ an `Idempotency-Key` header.
 - Only a manager or an admin schedules or withdraws a release, or changes a branch. An agent never
   changes a draft, and only an admin assigns an agent to a branch.
 - An edited draft gets a new revision, and a branch keeps its currency.
+- A release reaches just the branches that it lists, and no branch has two at once. It leaves them
+  early only by being withdrawn, and then leaves them all.
 
 **Checked as it runs,** and tested:
-- At every change: that no branch has two releases at once, that a release reaches just the branches
-  that it lists, and that it leaves them early only by being withdrawn, and then leaves them all.
+- At every change: that no new table has two methods whose names read alike.
 - For every card: that its release hasn't ended or been withdrawn.
 
 **Only tested:** finding the right release for a branch, who may read what, which method names read

@@ -1,4 +1,5 @@
 // A rate card: one release's prices as they stand now, and how long they can be relied on.
+import ./calendar
 import ./sheets { Sheet }
 import ./state { Release, State }
 
@@ -27,7 +28,7 @@ pub fn issue(state: State, code: Str, now: Moment) -> Card? {
       and card.is_from(named)
   }
 
-  edition = try state.next_edition(code, now)
+  (_, edition) = try calendar.next_edition(state.editions, code, now)
   release = state.releases.get(edition.release) else panic("releases are never removed")
   if release.withdrawn is not none or release.ends <= now {
     panic("an edition ends with its release")

@@ -5,10 +5,11 @@ import server/http { Request, Response }
 import server/saved_state { Tx }
 import server/verbs { Verbs }
 import ./access { Manager, Pricer }
+import ./calendar
 import ./names { BranchCode }
 import ./paging { Page, Wanted }
 import ./prices { PriceTable }
-import ./state { database, Edition, Editions, Release, Signature, State }
+import ./state { database, Release, Signature }
 
 pub fn add_routes(edit router: http.Router<Text>) {
   router.read("GET /releases", list)
@@ -82,38 +83,11 @@ fn schedule(manager: Manager, request: Request, plan: Plan) -> Response {
     }
 
     error.check(release.prices.table.has_distinct_methods(), "The draft lists a method twice.")
-    for index, code in release.branches {
-      check_branch(state, code, release) catch e { fail error.with_field(e, "branches[{index}]") }
-    }
 
     id = tx.new_id()
-    add_editions(edit state.editions, id, release, tx.now)
-    state.releases.insert(id, release)
+    calendar.publish(edit state, id, release)
     http.json_of(201, ReleaseReply(id, release))
   })
-}
-
-fn check_branch(state: State, code: Str, release: Release) {
-  branch = state.branches.get(code) else fail error.bad_request("There's no such branch.")
-  if branch.currency != release.prices.table.currency {
-    fail error.conflict("That branch takes another currency.", code: "wrong_currency")
-  }
-
-  // Taking over from another release would break the expiry time on cards that are already out.
-  if state.next_edition(code, release.starts) is some(other) and other.starts < release.ends {
-    fail error.conflict("That branch has another release during that time.", code: "overlap")
-  }
-}
-
-// This also clears each branch's expired editions, so that they don't pile up.
-fn add_editions(edit editions: Editions, id: Str, release: Release, now: Moment) {
-  for code in release.branches {
-    for expired in editions.all().under(code).through((code, now)).keys() {
-      editions.remove(expired)
-    }
-
-    editions.insert((code, release.ends), Edition { release: id, starts: release.starts })
-  }
 }
 
 fn withdraw(manager: Manager, request: Request, id: Str) -> Response {
@@ -121,24 +95,9 @@ fn withdraw(manager: Manager, request: Request, id: Str) -> Response {
     access.check_role(tx, :manager)
     tx.allow_when_full()  // A wrong rate has to be stoppable even then.
 
-    var release = error.found(state.releases.get(id))
-    if release.withdrawn is not none or release.ends <= tx.now {
-      fail error.conflict("The release is already over.", code: "already_over")
-    }
-
-    release.withdrawn = sign(tx)
-    remove_editions(edit state.editions, id, release)
-    state.releases.put(id, release)
+    release = calendar.withdraw(edit state, id, sign(tx))
     http.json_of(200, ReleaseReply(id, release))
   })
-}
-
-fn remove_editions(edit editions: Editions, id: Str, release: Release) {
-  for code in release.branches {
-    // If the clock was set back, this place may have been cleared and given to another release.
-    place = (Text(code), release.ends)
-    if editions.get(place)?.release == id { editions.remove(place) }
-  }
 }
 
 fn sign(tx: Tx) -> Signature {

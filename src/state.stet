@@ -4,6 +4,7 @@ import tzdata
 import server/saved_state { Tx }
 import server/store
 import ./access { Role }
+import ./calendar
 import ./names { BranchCode, Currency, Name }
 import ./steps { SoundTable }
 
@@ -57,11 +58,6 @@ pub fn State.draft_as_seen(self, id: Str, revision: Int) -> Draft {
   }
 
   draft
-}
-
-// Returns the branch's edition that is in force at `at`, or else the next to come.
-pub fn State.next_edition(self, code: Str, at: Moment) -> Edition? {
-  @editions.all().under(code).after((code, at)).limit(1).values().first()
 }
 
 pub State is saved_state.Stored {
@@ -161,7 +157,9 @@ pub State is saved_state.Stored {
       release.branches.all(code => editions.get((code, release.ends))?.release == id)
     })
 
-    tx.guard_rule("a new release reaches every branch that it lists", all_reached)
+    kept_all_reached =
+      tx.keeps_rule("a new release reaches every branch that it lists", all_reached)
+    proved require kept_all_reached
 
     none_left = releases.all_changes(before.releases, (id, _, now) => {
       release = now else return true
@@ -169,14 +167,20 @@ pub State is saved_state.Stored {
         or release.branches.all(code => editions.get((code, release.ends))?.release != id)
     })
 
-    tx.guard_rule("a withdrawal leaves no edition behind", none_left)
+    kept_none_left = tx.keeps_rule("a withdrawal leaves no edition behind", none_left)
+    proved require kept_none_left
 
     all_last = editions.all_changes(before.editions, ((_, ends), was, _) => {
       edition = was else return true
       ends <= tx.now or releases.read(edition.release, it => it.withdrawn is not none) == true
     })
 
-    tx.guard_rule("an edition lasts until it ends or is withdrawn", all_last)
+    kept_all_last = tx.keeps_rule("an edition lasts until it ends or is withdrawn", all_last)
+    proved require kept_all_last
+
+    if not tx.skips_proof {
+      proved require if calendar.is_valid(before) { calendar.is_valid(after) }
+    }
   }
 }
 

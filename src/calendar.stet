@@ -1,0 +1,247 @@
+// Which release each branch has, and when. The editions are an index of the releases, and this
+// module keeps the two in step.
+import error
+import ./state { Edition, Editions, Release, Signature, State }
+
+pub spec fn lists(release: Release, code: Str) -> Bool {
+  any listed in release.branches { listed == code }
+}
+
+// Says that no release was scheduled after `at`, as is so of the present unless the clock has been
+// set back. Scheduling clears the editions that are over, so earlier ones may be missing.
+pub spec fn is_recent(state: State, at: Moment) -> Bool {
+  every id: Text {
+    if state.releases.row(id) is some(release) { release.scheduled.at <= at }
+  }
+}
+
+// `State.rules` has every change keep this true.
+pub spec fn is_valid(state: State) -> Bool {
+  has_no_strays(state) and has_no_gaps(state) and never_overlap(state.editions)
+}
+
+pub proof fn new_state_is_valid() { claim is_valid(State {}) }
+
+// Each edition is that of a release which lists its branch, and hasn't been withdrawn.
+spec fn has_no_strays(state: State) -> Bool {
+  every code: Text, ends: Moment {
+    if state.editions.row((code, ends)) is some(edition) {
+      state.releases.row(edition.release) is some(release)
+        and release.withdrawn is none
+        and release.starts == edition.starts
+        and release.ends == ends
+        and lists(release, code)
+        and takes_currency(state, code, release)
+    }
+  }
+}
+
+// Until a release ends or is withdrawn, it has an edition at each of its branches.
+spec fn has_no_gaps(state: State) -> Bool {
+  every id: Text, code: Text, at: Moment {
+    if state.releases.row(id) is some(release)
+        and release.withdrawn is none
+        and lists(release, code)
+        and at < release.ends
+        and is_recent(state, at) {
+      state.editions.row((code, release.ends))?.release == id
+    }
+  }
+}
+
+spec fn never_overlap(editions: Editions) -> Bool {
+  every code: Text, first_end: Moment, later_end: Moment {
+    if first_end < later_end
+        and editions.row((code, first_end)) is not none
+        and editions.row((code, later_end)) is some(later) {
+      first_end <= later.starts
+    }
+  }
+}
+
+pub spec fn takes_currency(state: State, code: Str, release: Release) -> Bool {
+  state.branches.row(code)?.currency == release.prices.table.currency
+}
+
+// Returns the branch's edition that is in force at `at`, or else the next to come, with its end.
+pub fn next_edition(editions: Editions, code: Str, at: Moment) -> (Moment, Edition)? {
+  claim if result is some((ends, edition)) { at < ends and editions.row((code, ends)) == edition }
+  claim every other: Moment {
+    if at < other and editions.row((code, other)) is not none {
+      result is some((ends, _)) and ends <= other
+    }
+  }
+
+  ((_, ends), edition) = try editions.all().under(code).after((code, at)).limit(1).to_list().first()
+  (ends, edition)
+}
+
+// Saves a new release, and gives it to each of its branches.
+pub fn publish(edit state: State, id: Str, release: Release) {
+  require release.withdrawn is none, release.scheduled.at <= release.starts
+
+  claim if is_valid(old state) { is_valid(state) }
+  claim if succeeds { state.releases.row(id) == release }
+
+  // It's never refused without a reason.
+  claim if is_valid(old state) and every code in release.branches {
+    takes_currency(old state, code, release) and not clashes(old state, code, release)
+  } {
+    succeeds
+  }
+
+  for index, code in release.branches {
+    invariant if is_valid(state) {
+      every i in 0..index { has_room(state, release.branches[i], release) }
+    }
+
+    check_branch(state, code, release) catch e { fail error.with_field(e, "branches[{index}]") }
+  }
+
+  add_editions(edit state.editions, id, release)
+  state.releases.insert(id, release)
+}
+
+spec fn clashes(state: State, code: Str, release: Release) -> Bool {
+  any id: Text {
+    state.releases.row(id) is some(other)
+      and other.withdrawn is none
+      and lists(other, code)
+      and other.starts < release.ends
+      and release.starts < other.ends
+  }
+}
+
+spec fn has_room(state: State, code: Str, release: Release) -> Bool {
+  takes_currency(state, code, release) and every ends: Moment {
+    if state.editions.row((code, ends)) is some(other) {
+      ends <= release.starts or release.ends <= other.starts
+    }
+  }
+}
+
+fn check_branch(state: State, code: Str, release: Release) {
+  claim if is_valid(state) { succeeds == has_room(state, code, release) }
+
+  branch = state.branches.get(code) else fail error.bad_request("There's no such branch.")
+  if branch.currency != release.prices.table.currency {
+    fail error.conflict("That branch takes another currency.", code: "wrong_currency")
+  }
+
+  // Taking over from another release would break the expiry time on cards that are already out.
+  next = next_edition(state.editions, code, release.starts)
+
+  // Each later edition starts after this one has ended, so only this one has to be tested.
+  prove if never_overlap(state.editions) and next is some((ends, _)) {
+    every later_end: Moment {
+      if ends < later_end and state.editions.row((code, later_end)) is some(later) {
+        ends <= later.starts
+      }
+    }
+  }
+
+  if next is some((_, other)) and other.starts < release.ends {
+    fail error.conflict("That branch has another release during that time.", code: "overlap")
+  }
+}
+
+// This also clears each branch's expired editions, so that they don't pile up.
+fn add_editions(edit editions: Editions, id: Str, release: Release) {
+  require release.scheduled.at < release.ends
+
+  claim every code in release.branches { (old editions).row((code, release.ends)) is none }
+  claim every code: Text, ends: Moment {
+    editions.row((code, ends))
+      == if lists(release, code) and ends == release.ends {
+        some(Edition { release: id, starts: release.starts })
+      } else if lists(release, code) and ends <= release.scheduled.at {
+        none
+      } else {
+        (old editions).row((code, ends))
+      }
+  }
+
+  for done, listed in release.branches {
+    invariant every i in 0..done {
+      (old editions).row((release.branches[i], release.ends)) is none
+    }
+
+    invariant every code: Text, ends: Moment {
+      is_done = any i in 0..done { release.branches[i] == code }
+      editions.row((code, ends))
+        == if is_done and ends == release.ends {
+          some(Edition { release: id, starts: release.starts })
+        } else if is_done and ends <= release.scheduled.at {
+          none
+        } else {
+          (old editions).row((code, ends))
+        }
+    }
+
+    clear_expired(edit editions, listed, release.scheduled.at)
+    editions.insert((listed, release.ends), Edition { release: id, starts: release.starts })
+  }
+}
+
+fn clear_expired(edit editions: Editions, branch: Str, now: Moment) {
+  claim every code: Text, ends: Moment {
+    editions.row((code, ends))
+      == if code == branch and ends <= now { none } else { (old editions).row((code, ends)) }
+  }
+
+  expired = editions.all().under(branch).through((branch, now)).keys()
+  for done, place in expired {
+    invariant every key: (Text, Moment) {
+      editions.row(key) == if expired[..done].has(key) { none } else { (old editions).row(key) }
+    }
+
+    editions.remove(place)
+  }
+}
+
+// Takes a release off all of its branches' calendars, and returns it as it now is.
+pub fn withdraw(edit state: State, id: Str, signature: Signature) -> Release {
+  claim if is_valid(old state) { is_valid(state) }
+  claim succeeds
+    == ((old state).releases.row(id) is some(was)
+      and was.withdrawn is none
+      and signature.at < was.ends)
+  claim if succeeds {
+    result.withdrawn == signature and state.releases.row(id) == result
+  }
+
+  var release = error.found(state.releases.get(id))
+  if release.withdrawn is not none or release.ends <= signature.at {
+    fail error.conflict("The release is already over.", code: "already_over")
+  }
+
+  release.withdrawn = signature
+  remove_editions(edit state.editions, id, release)
+  state.releases.put(id, release)
+  release
+}
+
+fn remove_editions(edit editions: Editions, id: Str, release: Release) {
+  claim every code: Text, ends: Moment {
+    was = (old editions).row((code, ends))
+    editions.row((code, ends))
+      == if lists(release, code) and ends == release.ends and was?.release == id {
+        none
+      } else {
+        was
+      }
+  }
+
+  for done, listed in release.branches {
+    invariant every code: Text, ends: Moment {
+      was = (old editions).row((code, ends))
+      is_done = any i in 0..done { release.branches[i] == code }
+      editions.row((code, ends))
+        == if is_done and ends == release.ends and was?.release == id { none } else { was }
+    }
+
+    // If the clock was set back, this place may have been cleared and given to another release.
+    place = (Text(listed), release.ends)
+    if editions.get(place)?.release == id { editions.remove(place) }
+  }
+}
