@@ -86,7 +86,10 @@ an `Idempotency-Key` header.
 - An example's payment delivers its pesos, and no smaller payment does. Each amount that the table
   asks for has an example, unless no payment delivers it.
 - A card's bands, promotions and examples all come from the one release that it names. By that
-  release's table, its payments and what they deliver stay right until it expires.
+  release's table, its payments and what they deliver stay right until it expires. It only expires
+  when the release ends, or one of its promotions starts or ends.
+- A card's release is in force, lists the branch and is in its currency. While there's such a
+  release, the branch has its card.
 - A release has the prices of the draft revision that it names, and only changes by being withdrawn.
 - Only a manager or an admin schedules or withdraws a release, or changes a branch. An agent never
   changes a draft, and only an admin assigns an agent to a branch.
@@ -98,6 +101,6 @@ an `Idempotency-Key` header.
 - At every change: that no new table has two methods whose names read alike.
 - For every card: that its release hasn't ended or been withdrawn.
 
-**Only tested:** finding the right release for a branch, who may read what, which method names read
-alike, reading and writing JSON, the printed page, local times, and what happens in races, crashes
-and disk failures. test/run.py sends the built server the largest table and release that it allows.
+**Only tested:** who may read what, which method names read alike, reading and writing JSON, the
+printed page, local times, and what happens in races, crashes and disk failures. test/run.py sends
+the built server the largest table and release that it allows.

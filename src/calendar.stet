@@ -7,6 +7,14 @@ pub spec fn lists(release: Release, code: Str) -> Bool {
   any listed in release.branches { listed == code }
 }
 
+// Says that the release is the branch's at this moment. It doesn't look at the editions.
+pub spec fn is_in_force(state: State, id: Text, code: Str, at: Moment) -> Bool {
+  state.releases.row(id) is some(release)
+    and release.withdrawn is none
+    and lists(release, code)
+    and release.starts <= at < release.ends
+}
+
 // Says that no release was scheduled after `at`, as is so of the present unless the clock has been
 // set back. Scheduling clears the editions that are over, so earlier ones may be missing.
 pub spec fn is_recent(state: State, at: Moment) -> Bool {
@@ -21,6 +29,14 @@ pub spec fn is_valid(state: State) -> Bool {
 }
 
 pub proof fn new_state_is_valid() { claim is_valid(State {}) }
+
+// The promise to agents: a branch never has two releases at once.
+pub proof fn one_at_a_time(state: State, one: Text, other: Text, code: Text, at: Moment) {
+  require is_valid(state), is_recent(state, at)
+  require is_in_force(state, one, code, at), is_in_force(state, other, code, at)
+
+  claim one == other
+}
 
 // Each edition is that of a release which lists its branch, and hasn't been withdrawn.
 spec fn has_no_strays(state: State) -> Bool {

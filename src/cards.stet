@@ -11,10 +11,12 @@ pub type Card {
   pub readonly prices: Sheet,
 }
 
-// The promise to agents: all of the card is this release's, and is right until it expires.
+// The promise to agents: all of the card is this release's, and is right until it expires. It
+// only expires when the release ends, or a promotion starts or ends.
 spec fn Card.is_from(self, release: Release) -> Bool {
   release.withdrawn is none
     and release.starts <= @issued_at < @expires_at <= release.ends
+    and (@expires_at == release.ends or sheets.changes_at(release.prices.table, @expires_at))
     and every at: Moment {
       if @issued_at <= at < @expires_at { @prices.is_right(release.prices.table, at) }
     }
@@ -28,7 +30,27 @@ pub fn issue(state: State, code: Str, now: Moment) -> Card? {
       and card.is_from(named)
   }
 
+  // A card's release was scheduled for this branch, and is in its currency.
+  claim if calendar.is_valid(state) and result is some(card) {
+    calendar.is_in_force(state, card.release, code, now)
+      and state.branches.row(code) is some(branch)
+      and card.prices.currency == branch.currency
+  }
+
+  // While a release is in force, the branch has its card.
+  claim if calendar.is_valid(state) and calendar.is_recent(state, now) {
+    every id: Text {
+      if calendar.is_in_force(state, id, code, now) { result?.release == id }
+    }
+  }
+
   (_, edition) = try calendar.next_edition(state.editions, code, now)
+
+  // Neither panic below is reached with data that the routes saved.
+  prove if calendar.is_valid(state) {
+    state.releases.row(edition.release) is some(it) and it.withdrawn is none and now < it.ends
+  }
+
   release = state.releases.get(edition.release) else panic("releases are never removed")
   if release.withdrawn is not none or release.ends <= now {
     panic("an edition ends with its release")

@@ -81,9 +81,13 @@ fn Offer.new(method: Method, coin: Coin, wanted: [PesoAmount], at: Moment) -> Of
   }
 }
 
+pub spec fn changes_at(table: PriceTable, at: Moment) -> Bool {
+  any method in table.methods { method.changes_at(at) }
+}
+
 // Returns when a sheet for the moment `at` may stop being right, or none if it never will.
 pub fn next_change(table: PriceTable, at: Moment) -> Moment? {
-  claim if result is some(change) { change > at }
+  claim if result is some(change) { change > at and changes_at(table, change) }
   claim every later: Moment {
     if at <= later and not (result is some(change) and change <= later) {
       every method in table.methods { method.has_same_promotions(at, later) }
