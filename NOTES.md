@@ -40,6 +40,9 @@
   or overlap another at the same branch. To replace one early, withdraw it first.
 - A withdrawal covers all of a release's branches, and is final. A branch with no release in force
   has no card, and never falls back on an older one.
+- Rules 7 and 8 rely on the server's clock not going back by more than an hour. Scheduling takes a
+  release off a branch for good once it has been over that long, so after a larger step back a
+  manager may have to schedule it again.
 - Releases are kept for good. A branch can't be removed or change its currency.
 - A manager may release a table that they drafted themselves.
 - An admin chooses each person's first password, so could sign in as them until they change it. To

@@ -89,7 +89,7 @@ an `Idempotency-Key` header.
   release's table, its payments and what they deliver stay right until it expires. It only expires
   when the release ends, or one of its promotions starts or ends.
 - A card's release is in force, lists the branch and is in its currency. While there's such a
-  release, the branch has its card.
+  release, the branch has its card, unless the clock has gone back by more than an hour.
 - A release has the prices of the draft revision that it names, and only changes by being withdrawn.
 - Only a manager or an admin schedules or withdraws a release, or changes a branch. An agent never
   changes a draft, and only an admin assigns an agent to a branch.

@@ -3,6 +3,10 @@
 import error
 import ./state { Edition, Editions, Release, Signature, State }
 
+// An edition is kept this long after it ends, since a request may have read the time before it
+// ended, or the clock may be set back.
+const kept_for = 1h
+
 pub spec fn lists(release: Release, code: Str) -> Bool {
   any listed in release.branches { listed == code }
 }
@@ -15,11 +19,11 @@ pub spec fn is_in_force(state: State, id: Text, code: Str, at: Moment) -> Bool {
     and release.starts <= at < release.ends
 }
 
-// Says that no release was scheduled after `at`, as is so of the present unless the clock has been
-// set back. Scheduling clears the editions that are over, so earlier ones may be missing.
+// Says that no release was scheduled over an hour after `at`, as is so of the present unless the
+// clock has been set back that far. The editions for an earlier moment may have been cleared.
 pub spec fn is_recent(state: State, at: Moment) -> Bool {
   every id: Text {
-    if state.releases.row(id) is some(release) { release.scheduled.at <= at }
+    if state.releases.row(id) is some(release) { release.scheduled.at - 1h <= at }
   }
 }
 
@@ -170,7 +174,7 @@ fn add_editions(edit editions: Editions, id: Str, release: Release) {
     editions.row((code, ends))
       == if lists(release, code) and ends == release.ends {
         some(Edition { release: id, starts: release.starts })
-      } else if lists(release, code) and ends <= release.scheduled.at {
+      } else if lists(release, code) and ends <= release.scheduled.at - kept_for {
         none
       } else {
         (old editions).row((code, ends))
@@ -187,25 +191,25 @@ fn add_editions(edit editions: Editions, id: Str, release: Release) {
       editions.row((code, ends))
         == if is_done and ends == release.ends {
           some(Edition { release: id, starts: release.starts })
-        } else if is_done and ends <= release.scheduled.at {
+        } else if is_done and ends <= release.scheduled.at - kept_for {
           none
         } else {
           (old editions).row((code, ends))
         }
     }
 
-    clear_expired(edit editions, listed, release.scheduled.at)
+    clear_expired(edit editions, listed, release.scheduled.at - kept_for)
     editions.insert((listed, release.ends), Edition { release: id, starts: release.starts })
   }
 }
 
-fn clear_expired(edit editions: Editions, branch: Str, now: Moment) {
+fn clear_expired(edit editions: Editions, branch: Str, ended_by: Moment) {
   claim every code: Text, ends: Moment {
     editions.row((code, ends))
-      == if code == branch and ends <= now { none } else { (old editions).row((code, ends)) }
+      == if code == branch and ends <= ended_by { none } else { (old editions).row((code, ends)) }
   }
 
-  expired = editions.all().under(branch).through((branch, now)).keys()
+  expired = editions.all().under(branch).through((branch, ended_by)).keys()
   for done, place in expired {
     invariant every key: (Text, Moment) {
       editions.row(key) == if expired[..done].has(key) { none } else { (old editions).row(key) }

@@ -351,6 +351,20 @@ test "a card follows the calendar, and expires when its prices next change" {
   })
 }
 
+// A request that reads the time just before a release ends, and the data just after, sees the same.
+test "a branch keeps its card if the clock goes back a little after a release is scheduled" {
+  with_server(() => {
+    office = open_office()
+    first = schedule(office.manager, office.draft(march), none, 2).text_at("id")
+    wait_past(midnight(2))
+    expect schedule(office.manager, office.draft(april), none, 9).status() == 201
+
+    scenarios.move_clock(-each(2s, 59m))
+    card = office.agent.get("/branches/deira/card")
+    expect card.status() == 200 and card.text_at("release") == first
+  })
+}
+
 test "each branch has its own edition, and an agent sees only theirs" {
   with_server(() => {
     office = open_office()
