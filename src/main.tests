@@ -409,6 +409,90 @@ test "cards that are fetched while a release is replaced are wholly old or wholl
   })
 }
 
+type Reach = deira | satwa | both
+type Few = Int where 0 <= it <= 2
+type Action = release(Reach, Few, Few) | withdraw(Few) | next_day | crash
+type Actions = List<Action> where it.size <= 12
+
+// A release as SPEC.md and NOTES.md describe it, with no editions. Its times are days of March.
+data Booking { id: Text, codes: List<Text>, starts: Int, ends: Int, is_withdrawn: Bool = false }
+
+fn Booking.holds(self, code: Text, day: Int) -> Bool {
+  not @is_withdrawn and @codes.has(code) and @starts <= day < @ends
+}
+
+// Makes the same changes to the server and to a plain list, and compares every branch's card.
+fn check_against_list(actions: [Action]) {
+  admin = log_in("root")
+  all_codes: List<Text> = ["deira", "satwa"]
+  for code in all_codes { expect put_branch(admin, code).status() == 201 }
+  draft = admin.post("/drafts", sample_table).text_at("id")
+
+  var bookings = List<Booking>(), today = 1
+  for action in actions {
+    match action {
+      :release(reach, delay, more_days) => {
+        codes = all_codes.filter(code => reach is :both or code == reach.name)
+        (starts, ends) = (today + delay, today + delay + 1 + more_days)
+        var is_taken = false
+        for day in starts..ends {
+          if bookings.any(it => codes.any(code => it.holds(code, day))) { is_taken = true }
+        }
+
+        reply = schedule(admin, draft, if delay > 0 { some(starts) } else { none }, ends, codes)
+        expect reply.status() == if is_taken { 409 } else { 201 }
+        if not is_taken {
+          bookings.push(Booking { id: reply.text_at("id"), codes, starts, ends })
+        }
+      }
+      :withdraw(age) => {
+        edit booking = bookings.get(bookings.size - 1 - age) else continue
+        is_over = booking.is_withdrawn or booking.ends <= today
+        expect admin.post("/releases/{booking.id}/withdraw", "").status()
+          == if is_over { 409 } else { 200 }
+        if not is_over { booking.is_withdrawn = true }
+      }
+      :next_day => {
+        today += 1
+        wait_past(midnight(today))
+      }
+      :crash => {
+        scenarios.power_loss()
+        start([])
+      }
+    }
+
+    for code in all_codes {
+      card = admin.get("/branches/{code}/card")
+      if bookings.first_where(it => it.holds(code, today)) is some(current) {
+        expect card.text_at("release") == current.id and card.text_at("branch.code") == code
+        expect card.text_at("expires_at") == midnight(current.ends)
+      } else {
+        expect card.text_at("error") == "no_release"
+      }
+    }
+  }
+}
+
+test "the branches' cards agree with a plain list of releases" (actions: Actions) {
+  with_server(() => check_against_list(actions))
+}
+
+test "a release reaches all of its branches, and a withdrawal clears them all" {
+  with_server(() => check_against_list([
+    :release(:both, 0, 2),
+    :release(:satwa, 1, 0),
+    :withdraw(0),
+    :crash,
+    :release(:satwa, 1, 0),
+    :release(:both, 0, 1),
+    :release(:both, 2, 0),
+    :next_day,
+    :next_day,
+    :withdraw(1),
+  ]))
+}
+
 test "a release can end at the last moment that can be written" {
   with_server(() => {
     office = open_office()
