@@ -93,6 +93,7 @@ an `Idempotency-Key` header.
 - A release has the prices of the draft revision that it names, and only changes by being withdrawn.
 - Only a manager or an admin schedules or withdraws a release, or changes a branch. An agent never
   changes a draft, and only an admin assigns an agent to a branch.
+- The check that a card's routes make lets an agent see their own branch, and no other.
 - An edited draft gets a new revision, and a branch keeps its currency.
 - A release reaches just the branches that it lists, and no branch has two at once. It leaves them
   early only by being withdrawn, and then leaves them all.

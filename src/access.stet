@@ -37,6 +37,11 @@ pub fn check_role(tx: Tx, least: Role) {
 
 // An agent sees only their own branch, and everyone else sees them all.
 pub fn branch(state: State, caller: http.SignedIn<Text>, code: Str) -> Branch {
+  claim succeeds
+    == (state.branches.row(code) is not none
+      and (caller.role >= pricing_rank or state.agent_branches.row(caller.id) == code))
+  claim if succeeds { state.branches.row(code) == result }
+
   if caller.role < pricing_rank and state.agent_branches.get(caller.id) != code {
     fail error.forbidden("That isn't your branch.")
   }

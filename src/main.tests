@@ -5,6 +5,7 @@ import time
 import server/access_test { Customer }
 import server/request_search
 import server/scenarios { Reply, TestClient, anonymous, as_user, kill, start, wait }
+import server/two_worlds
 
 with scenarios
 
@@ -522,6 +523,29 @@ test "the README's table prints as a page" {
     expect html.contains("<td>AED 50.00</td><td>AED 999.75</td>")
     expect html.contains("a bonus of ₱100.00, if you hand over at least AED 500.00")
     expect not html.contains("Pasko") and not html.contains("<i>")
+  })
+}
+
+test "an agent can't tell that there's a draft, another branch or another branch's release" {
+  set_time_limit(5m)
+  secret = each("draft", "branch", "release")
+  two_worlds.run(with_server, worlds => {
+    office = open_office()
+    expect schedule(office.manager, office.draft(march), none, 9).status() == 201
+    draft = office.draft(april)
+    _ = worlds.secretly(
+      owner: office.manager,
+      outsiders: [office.agent, anonymous()],
+      () => match secret {
+        "draft" => office.manager.post("/drafts", april.replace("April", "May"))
+        "branch" => put_branch(office.manager, "karama")
+        else => schedule(office.manager, draft, none, 2, ["satwa"])
+      },
+    )
+
+    for code in ["deira", "satwa", "karama"] {
+      worlds.also_get(["/branches/{code}/card", "/branches/{code}/card.html"])
+    }
   })
 }
 
