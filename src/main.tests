@@ -526,6 +526,32 @@ test "the README's table prints as a page" {
   })
 }
 
+test "a printed card shows all of an example's working, and each of a promotion's terms" {
+  with_server(() => {
+    office = open_office()
+    terms = `"fee_off":5,"extra_rate":0.5,"bonus":40,"up_to":10000`
+    draft = office.draft(
+      march.replace(`"fee_off":15`, terms).replace(`"fee":10`, `"fee":10,"fee_percent":1.5`)
+    )
+    expect schedule(office.manager, draft, none, 9).status() == 201
+    wait_past(midnight(3))
+
+    // (330 - 10) × 15.5 + 40 = 5,000
+    html = office.agent.get("/branches/deira/card.html").body
+      .replace("\n", "")
+      .replace("</td><td>", " | ")
+    expect html.contains("₱5,000.00 | <b>AED 330.00</b> | AED 10.00 | 15.5 | ₱40.00 | ₱5,000.00")
+    expect html.contains("₱20,000.00 | <b>AED 1,346.00</b> | AED 30.00 | 15.2 | ₱0.00 | ₱20,003.20")
+    expect html.contains("AED 1,000.00 | AED 10,000.00 | AED 20.00 | 15.1<")
+    expect html.contains("AED 50.00 | AED 50,000.00 | AED 10.00 + 1.5% | 15.2<")
+    expect html.contains(
+      "up to AED 5.00 off the fee, 0.5 added to the rate, a bonus of ₱40.00, on payments up to AED 10,000.00"
+    )
+    expect html.contains("₱200,000.00</td><td colspan='5'>Over the limit")
+    expect html.contains("Expires 4 Mar 2027 04:00 (UTC+04:00)")
+  })
+}
+
 test "an agent can't tell that there's a draft, another branch or another branch's release" {
   set_time_limit(5m)
   secret = each("draft", "branch", "release")

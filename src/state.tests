@@ -126,6 +126,12 @@ test "a release only changes by being withdrawn" {
   }) == rule
 
   expect broken_rule(:manager, state => state.releases.remove("r")) == rule
+
+  // A withdrawal is final.
+  var withdrawn = sample_state()
+  withdraw(edit withdrawn)
+  expect broken_rule_from(withdrawn, :manager, state => add_release(edit state, "r", 10, 20))
+    == rule
 }
 
 test "an edition matches its release, and overlaps no other" {
@@ -135,6 +141,17 @@ test "an edition matches its release, and overlaps no other" {
 
   too_late = Edition { release: "r", starts: hour(30) }
   expect broken_rule(:manager, state => state.editions.put(("deira", hour(40)), too_late)) == rule
+}
+
+test "an edition needs a branch that takes its release's currency" {
+  var before = State {}
+  before.drafts.put("d", Draft { revision: 1, prices: sample_prices("March") })
+  if each(false, true) {
+    before.branches.put("deira", Branch { ..deira, currency: "USD" })
+  }
+
+  expect broken_rule_from(before, :manager, state => add_release(edit state, "r", 10, 20))
+    == "an edition matches its release, and overlaps no other"
 }
 
 test "an edition is at a branch that its release lists" {
