@@ -173,6 +173,7 @@ pub fn Method.quote(self, coin: Coin, payment: Amount, at: Moment) -> Quote {
   band = @band_for(payment)
   var best = band.quote(coin, @payout_step, payment, Perks {}), chosen: Size? = none
   for index, promotion in @promotions {
+    // `best` delivers the most of the plain price and the promotions so far.
     invariant best.delivers.units
       == best_centavos(band, @promotions[..index], coin, @payout_step, payment.units, at)
     invariant best.adds_up(@payout_step) and best.promotion is none

@@ -136,8 +136,6 @@ fn step_at(method: Method, coin: Coin, payment: Money, periods: [Moment]) -> Bac
     if larger.delivers < smaller.delivers {
       since = if start == earliest { none } else { some(start) }
       proof no_earlier_drop(method, coin, periods, start, payment.units)
-      proof lasts_its_period(smaller, method, coin, start)
-      proof lasts_its_period(larger, method, coin, start)
       return BackwardStep {
         method: method.name,
         smaller,
@@ -163,10 +161,6 @@ fn boundaries(method: Method, coin: Coin) -> List<Money> {
   edges: List<Money> = method.bands.map(band => Money(band.from))
     + method.promotions.map(promotion => Money(promotion.from))
     + method.promotions.filter_map(promotion => promotion.up_to.map(last => last + coin))
-
-  prove every promotion in method.promotions {
-    if promotion.up_to is some(last) { money.is_whole(last + coin, coin) }
-  }
 
   prove every edge in edges { money.is_whole(edge, coin) }
 

@@ -102,17 +102,9 @@ proof fn no_earlier_drop(method: Method, coin: Coin, periods: [Moment], first: M
     if at < first { not drops(method, coin, paid, at) }
   } by {
     prices.same_between_changes(method, coin, paid, period_of(periods, at), at)
+
+    // The smaller payment also delivers what it did when that period began.
     prices.same_between_changes(method, coin, paid - coin.units, period_of(periods, at), at)
-  }
-}
-
-proof fn lasts_its_period(quote: Quote, method: Method, coin: Coin, start: Moment) {
-  require quote.is_right(method, coin, start)
-
-  claim every at: Moment {
-    if method.has_same_promotions(start, at) { quote.is_right(method, coin, at) }
-  } by {
-    prices.same_between_changes(method, coin, quote.payment.units, start, at)
   }
 }
 
