@@ -89,19 +89,42 @@ an `Idempotency-Key` header.
   release's table, its payments and what they deliver stay right until it expires. It only expires
   when the release ends, or one of its promotions starts or ends.
 - A card's release is in force, lists the branch and is in its currency. While there's such a
-  release, the branch has its card, unless the clock has gone back by more than an hour.
-- A release has the prices of the draft revision that it names, and only changes by being withdrawn.
+  release, the branch has its card.
+
+**Proved** of every change to the data, by any route:
 - Only a manager or an admin schedules or withdraws a release, or changes a branch. An agent never
   changes a draft, and only an admin assigns an agent to a branch.
-- The check that a card's routes make lets an agent see their own branch, and no other.
-- An edited draft gets a new revision, and a branch keeps its currency.
+- A release has the prices of the draft revision that it names, and only changes by being withdrawn.
+  An edited draft gets a new revision, and a branch keeps its currency.
 - A release reaches just the branches that it lists, and no branch has two at once. It leaves them
   early only by being withdrawn, and then leaves them all.
 
+**Proved** of the checks that the routes call:
+- A release is only refused a branch that doesn't exist, takes another currency or has another
+  release during that time. A withdrawal is only refused if the release doesn't exist or is over.
+- An agent may see their own branch, and no other.
+
+**Where the proofs stop:**
+- That a branch has its card, and never two releases at once, holds unless the clock has gone back
+  by more than an hour.
+- The proofs about a branch's releases start from an empty store, and follow each change. Data that
+  an earlier version saved is taken to fit them, and isn't checked at startup.
+- They take the library's word for who the caller is, and for how rows are stored.
+- They cover the values that are worked out and saved. That a route passes on the branch, times and
+  revision that it was sent, and replies with what was worked out, is only tested. So is that a
+  valid request gets past every check.
+
 **Checked as it runs,** and tested:
-- At every change: that no new table has two methods whose names read alike.
+- At every change: that no new table has two methods whose names read alike. The proved rules about
+  changes are checked there too.
 - For every card: that its release hasn't ended or been withdrawn.
 
-**Only tested:** who may read what, which method names read alike, reading and writing JSON, the
-printed page, local times, and what happens in races, crashes and disk failures. test/run.py sends
-the built server the largest table and release that it allows.
+**Only tested:**
+- Who may call each route, and that no reply tells an agent of a draft, another branch or another
+  branch's release.
+- Which method names read alike, that a refusal lists all of a table's steps, and which promotion is
+  named when several deliver the same.
+- Reading and writing JSON, the printed page and local times.
+- What happens in races, crashes and disk failures. Generated schedules, withdrawals, days and power
+  cuts are compared with a plain list of releases.
+- The largest table and release that the server allows, which test/run.py sends to the built one.

@@ -178,6 +178,7 @@ pub State is saved_state.Stored {
     kept_all_last = tx.keeps_rule("an edition lasts until it ends or is withdrawn", all_last)
     proved require kept_all_last
 
+    // This proves what the two guards on editions test, and that it stays true of every row.
     if not tx.skips_proof {
       proved require if calendar.is_valid(before) { calendar.is_valid(after) }
     }
