@@ -366,6 +366,20 @@ test "a branch keeps its card if the clock goes back a little after a release is
   })
 }
 
+test "a branch keeps its release after a clock that ran ahead is put right" {
+  with_server(() => {
+    office = open_office()
+    first = schedule(office.manager, office.draft(march), none, 2).text_at("id")
+    scenarios.move_clock(24h)
+    expect schedule(office.manager, office.draft(april), 5, 9).status() == 201
+
+    scenarios.move_clock(-24h)
+    card = office.agent.get("/branches/deira/card")
+    expect card.status() == 200 and card.text_at("release") == first
+    expect schedule(office.manager, office.draft(april), none, 2).text_at("error") == "overlap"
+  })
+}
+
 test "each branch has its own edition, and an agent sees only theirs" {
   with_server(() => {
     office = open_office()
