@@ -19,14 +19,6 @@ pub spec fn is_in_force(state: State, id: Text, code: Str, at: Moment) -> Bool {
     and release.starts <= at < release.ends
 }
 
-// Says that no release was scheduled over an hour after `at`, as is so of the present unless the
-// clock has been set back that far. The editions for an earlier moment may have been cleared.
-pub spec fn is_recent(state: State, at: Moment) -> Bool {
-  every id: Text {
-    if state.releases.row(id) is some(release) { release.scheduled.at - 1h <= at }
-  }
-}
-
 // `State.rules` has every change keep this true.
 pub spec fn is_valid(state: State) -> Bool {
   has_no_strays(state) and has_no_gaps(state) and never_overlap(state.editions)
@@ -36,7 +28,7 @@ pub proof fn new_state_is_valid() { claim is_valid(State {}) }
 
 // The promise to agents: a branch never has two releases at once.
 pub proof fn one_at_a_time(state: State, one: Text, other: Text, code: Text, at: Moment) {
-  require is_valid(state), is_recent(state, at)
+  require is_valid(state)
   require is_in_force(state, one, code, at), is_in_force(state, other, code, at)
 
   claim one == other
@@ -56,14 +48,12 @@ spec fn has_no_strays(state: State) -> Bool {
   }
 }
 
-// Until a release ends or is withdrawn, it has an edition at each of its branches.
+// Unless a release is withdrawn, it has an edition at each of its branches.
 spec fn has_no_gaps(state: State) -> Bool {
-  every id: Text, code: Text, at: Moment {
+  every id: Text, code: Text {
     if state.releases.row(id) is some(release)
         and release.withdrawn is none
-        and lists(release, code)
-        and at < release.ends
-        and is_recent(state, at) {
+        and lists(release, code) {
       state.editions.row((code, release.ends))?.release == id
     }
   }

@@ -38,7 +38,7 @@ pub fn issue(state: State, code: Str, now: Moment) -> Card? {
   }
 
   // While a release is in force, the branch has its card.
-  claim if calendar.is_valid(state) and calendar.is_recent(state, now) {
+  claim if calendar.is_valid(state) {
     every id: Text {
       if calendar.is_in_force(state, id, code, now) { result?.release == id }
     }

@@ -426,7 +426,9 @@ test "cards that are fetched while a release is replaced are wholly old or wholl
 
 type Reach = deira | satwa | both
 type Few = Int where 0 <= it <= 2
-type Action = release(Reach, Few, Few) | withdraw(Few) | next_day | crash
+type Delay = Int where 0 <= it <= 4
+type ServerClock = right | fast
+type Action = release(Reach, Delay, Few, ServerClock) | withdraw(Few) | next_day | crash
 type Actions = List<Action> where it.size <= 12
 
 // A release as SPEC.md and NOTES.md describe it, with no editions. Its times are days of March.
@@ -446,7 +448,7 @@ fn check_against_list(actions: [Action]) {
   var bookings = List<Booking>(), today = 1
   for action in actions {
     match action {
-      :release(reach, delay, more_days) => {
+      :release(reach, delay, more_days, clock) => {
         codes = all_codes.filter(code => reach is :both or code == reach.name)
         (starts, ends) = (today + delay, today + delay + 1 + more_days)
         var is_taken = false
@@ -454,7 +456,12 @@ fn check_against_list(actions: [Action]) {
           if bookings.any(it => codes.any(code => it.holds(code, day))) { is_taken = true }
         }
 
+        // A fast clock shows the day before the release starts, and is then put right.
+        fast_by = if clock is :fast and delay > 0 { 24h * (delay - 1) } else { 0s }
+        scenarios.move_clock(fast_by)
         reply = schedule(admin, draft, if delay > 0 { some(starts) } else { none }, ends, codes)
+        scenarios.move_clock(-fast_by)
+
         expect reply.status() == if is_taken { 409 } else { 201 }
         if not is_taken {
           bookings.push(Booking { id: reply.text_at("id"), codes, starts, ends })
@@ -495,13 +502,13 @@ test "the branches' cards agree with a plain list of releases" (actions: Actions
 
 test "a release reaches all of its branches, and a withdrawal clears them all" {
   with_server(() => check_against_list([
-    :release(:both, 0, 2),
-    :release(:satwa, 1, 0),
+    :release(:both, 0, 2, :right),
+    :release(:satwa, 1, 0, :right),
     :withdraw(0),
     :crash,
-    :release(:satwa, 1, 0),
-    :release(:both, 0, 1),
-    :release(:both, 2, 0),
+    :release(:satwa, 1, 0, :right),
+    :release(:both, 0, 1, :right),
+    :release(:both, 2, 0, :right),
     :next_day,
     :next_day,
     :withdraw(1),

@@ -170,12 +170,14 @@ pub State is saved_state.Stored {
     kept_none_left = tx.keeps_rule("a withdrawal leaves no edition behind", none_left)
     proved require kept_none_left
 
-    all_last = editions.all_changes(before.editions, ((_, ends), was, _) => {
+    // No edition goes by the clock, which may be wrong. And since a change can only touch the
+    // editions of the releases that it changes, its work doesn't grow with the calendar.
+    all_last = editions.all_changes(before.editions, (_, was, _) => {
       edition = was else return true
-      ends <= tx.now or releases.read(edition.release, it => it.withdrawn is not none) == true
+      releases.read(edition.release, it => it.withdrawn is not none) == true
     })
 
-    kept_all_last = tx.keeps_rule("an edition lasts until it ends or is withdrawn", all_last)
+    kept_all_last = tx.keeps_rule("an edition stays unless its release is withdrawn", all_last)
     proved require kept_all_last
 
     // This proves what the two guards on editions test, and that it stays true of every row.

@@ -175,7 +175,11 @@ test "a withdrawal leaves no edition behind" {
   }) == "a withdrawal leaves no edition behind"
 }
 
-test "an edition lasts until it ends or is withdrawn" {
-  expect broken_rule(:manager, state => state.editions.remove(("deira", hour(20))))
-    == "an edition lasts until it ends or is withdrawn"
+test "an edition stays unless its release is withdrawn" {
+  // The change is made at hour 0, so the second of these has ended.
+  (starts, ends) = each((20, 30), (-9, -5))
+  var before = sample_state()
+  add_release(edit before, "s", starts, ends)
+  expect broken_rule_from(before, :manager, state => state.editions.remove(("deira", hour(ends))))
+    == "an edition stays unless its release is withdrawn"
 }
