@@ -10,6 +10,10 @@
 - **When are two methods the same?** Here only when their names read alike, as below. "Cash pickup"
   and "Cash collection" are checked apart, and so are names that differ by a look-alike letter from
   another alphabet. A fixed list of methods would close that.
+- **How long must releases be kept?** Here for good, so memory and startup time keep growing. A year
+  of daily releases to 5,000 branches takes about 230 MB and 4 s of startup. Each release's table is
+  also checked again at startup, which takes 30 ms for the largest that's allowed. If prices will
+  change many times a day at that size, old releases need archiving.
 
 ## Rules that must always hold
 1. I never pay more and have less arrive by the same method, whichever promotions are running.
@@ -40,9 +44,6 @@
   or overlap another at the same branch. To replace one early, withdraw it first.
 - A withdrawal covers all of a release's branches, and is final. A branch with no release in force
   has no card, and never falls back on an older one.
-- Rules 7 and 8 rely on the server's clock not going back by more than an hour. Scheduling takes a
-  release off a branch for good once it has been over that long, so after a larger step back a
-  manager may have to schedule it again.
 - Releases are kept for good. A branch can't be removed or change its currency.
 - A manager may release a table that they drafted themselves.
 - An admin chooses each person's first password, so could sign in as them until they change it. To

@@ -97,7 +97,7 @@ an `Idempotency-Key` header.
 - A release has the prices of the draft revision that it names, and only changes by being withdrawn.
   An edited draft gets a new revision, and a branch keeps its currency.
 - A release reaches just the branches that it lists, and no branch has two at once. It leaves them
-  early only by being withdrawn, and then leaves them all.
+  only by being withdrawn, and then leaves them all. None of that depends on the clock being right.
 
 **Proved** of the checks that the routes call:
 - A release is only refused a branch that doesn't exist, takes another currency or has another
@@ -105,10 +105,9 @@ an `Idempotency-Key` header.
 - An agent may see their own branch, and no other.
 
 **Where the proofs stop:**
-- That a branch has its card, and never two releases at once, holds unless the clock has gone back
-  by more than an hour.
 - The proofs about a branch's releases start from an empty store, and follow each change. Data that
-  an earlier version saved is taken to fit them, and isn't checked at startup.
+  an earlier version saved isn't checked at startup. Those versions took ended releases off their
+  branches, so such a release has no card if the clock goes back to its time.
 - They take the library's word for who the caller is, and for how rows are stored.
 - They cover the values that are worked out and saved. That a route passes on the branch, times and
   revision that it was sent, and replies with what was worked out, is only tested. So is that a

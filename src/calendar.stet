@@ -1,11 +1,7 @@
 // Which release each branch has, and when. The editions are an index of the releases, and this
-// module keeps the two in step.
+// module keeps the two in step. An edition stays after it ends, since the clock may go back.
 import error
 import ./state { Edition, Editions, Release, Signature, State }
-
-// An edition is kept this long after it ends, since a request may have read the time before it
-// ended, or the clock may be set back.
-const kept_for = 1h
 
 pub spec fn lists(release: Release, code: Str) -> Bool {
   any listed in release.branches { listed == code }
@@ -88,7 +84,7 @@ pub fn next_edition(editions: Editions, code: Str, at: Moment) -> (Moment, Editi
 
 // Saves a new release, and gives it to each of its branches.
 pub fn publish(edit state: State, id: Str, release: Release) {
-  require release.withdrawn is none, release.scheduled.at <= release.starts
+  require release.withdrawn is none
 
   claim if is_valid(old state) { is_valid(state) }
   claim if succeeds { state.releases.row(id) == release }
@@ -155,17 +151,12 @@ fn check_branch(state: State, code: Str, release: Release) {
   }
 }
 
-// This also clears each branch's expired editions, so that they don't pile up.
 fn add_editions(edit editions: Editions, id: Str, release: Release) {
-  require release.scheduled.at < release.ends
-
   claim every code in release.branches { (old editions).row((code, release.ends)) is none }
   claim every code: Text, ends: Moment {
     editions.row((code, ends))
       == if lists(release, code) and ends == release.ends {
         some(Edition { release: id, starts: release.starts })
-      } else if lists(release, code) and ends <= release.scheduled.at - kept_for {
-        none
       } else {
         (old editions).row((code, ends))
       }
@@ -181,31 +172,12 @@ fn add_editions(edit editions: Editions, id: Str, release: Release) {
       editions.row((code, ends))
         == if is_done and ends == release.ends {
           some(Edition { release: id, starts: release.starts })
-        } else if is_done and ends <= release.scheduled.at - kept_for {
-          none
         } else {
           (old editions).row((code, ends))
         }
     }
 
-    clear_expired(edit editions, listed, release.scheduled.at - kept_for)
     editions.insert((listed, release.ends), Edition { release: id, starts: release.starts })
-  }
-}
-
-fn clear_expired(edit editions: Editions, branch: Str, ended_by: Moment) {
-  claim every code: Text, ends: Moment {
-    editions.row((code, ends))
-      == if code == branch and ends <= ended_by { none } else { (old editions).row((code, ends)) }
-  }
-
-  expired = editions.all().under(branch).through((branch, ended_by)).keys()
-  for done, place in expired {
-    invariant every key: (Text, Moment) {
-      editions.row(key) == if expired[..done].has(key) { none } else { (old editions).row(key) }
-    }
-
-    editions.remove(place)
   }
 }
 
@@ -250,7 +222,7 @@ fn remove_editions(edit editions: Editions, id: Str, release: Release) {
         == if is_done and ends == release.ends and was?.release == id { none } else { was }
     }
 
-    // If the clock was set back, this place may have been cleared and given to another release.
+    // In data from a version that cleared ended editions, another release may have this place.
     place = (Text(listed), release.ends)
     if editions.get(place)?.release == id { editions.remove(place) }
   }

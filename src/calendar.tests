@@ -27,22 +27,15 @@ fn release_of(starts: Int, ends: Int, scheduled: Int) -> Release {
   }
 }
 
-// Each release is scheduled as it starts.
-fn calendar_of(releases: List<(Text, Int, Int)>) -> State {
-  var state = empty_calendar()
-  for (id, starts, ends) in releases { publish(edit state, id, release_of(starts, ends, starts)) }
-
-  state
-}
-
 fn ids_on(state: State) -> List<Text> { state.editions.all().values().map(it => it.release) }
 
-test "scheduling clears the editions that have been over for an hour" {
-  expect ids_on(calendar_of([("a", 0, 1), ("b", 1, 2), ("c", 2, 3)])) == ["b", "c"]
-}
+test "a withdrawal spares a release that took its place after an earlier version cleared it" {
+  var state = empty_calendar()
+  publish(edit state, "a", release_of(0, 5, 0))
+  publish(edit state, "b", release_of(6, 9, 6))
+  state.editions.remove(("deira", hour(5)))
+  publish(edit state, "c", release_of(1, 5, 1))
 
-test "if the clock goes back hours, a withdrawal spares the release that has taken its place" {
-  var state = calendar_of([("a", 0, 5), ("b", 6, 9), ("c", 1, 5)])
   expect withdraw(edit state, "a", signed_at(2)).withdrawn == signed_at(2)
   expect ids_on(state) == ["c", "b"]
 }
