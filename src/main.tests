@@ -107,6 +107,16 @@ test "a removed user is locked out, and an admin can't be removed" {
   })
 }
 
+test "an admin who has left can be removed" {
+  with_server(() => {
+    root = log_in("root")
+    id = add_user(root, "lea", :admin).text_at("id")
+    lea = log_in("lea")
+    expect root.delete("/users/{id}").status() == 204
+    expect put_branch(lea, "deira").status() == 401
+  })
+}
+
 test "a user replaces the password that they were given" {
   with_server(() => {
     agent = open_office().agent
