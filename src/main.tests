@@ -117,6 +117,41 @@ test "an admin who has left can be removed" {
   })
 }
 
+test "any account can be closed, and its owner is then locked out" {
+  with_server(() => {
+    office = open_office()
+    expect add_user(office.admin, "lea", :admin).status() == 201
+    expect add_user(office.admin, "noel", :admin).status() == 201
+    noel = log_in("noel")
+
+    // There's someone in each role, and the admin whom the server started with.
+    users = noel.get("/users")
+    i = each(0..users.int_at("items.size"))
+    name = users.text_at("items.{i}.name")
+    leaver = log_in(name)
+    remover = if name == "noel" { office.admin } else { noel }
+    expect remover.delete("/users/{users.text_at("items.{i}.id")}").status() == 204
+
+    expect leaver.get("/branches/deira/card").status() == 401
+    expect anonymous().post("/login", "name={name}&password={name}+password", :form).status() == 401
+  })
+}
+
+test "of two admins who remove each other at once, one is left" {
+  with_server(() => {
+    root = log_in("root")
+    root_id = root.get("/users").text_at("items.0.id")
+    lea_id = add_user(root, "lea", :admin).text_at("id")
+    tries = [(root, lea_id), (log_in("lea"), root_id)]
+    statuses = simulate(
+      only: [],
+      () => tasks.map_index(2, i => tries[i].0.delete("/users/{tries[i].1}").status()),
+    )
+    expect statuses.sorted() == [204, 401]
+    expect tries.count(((admin, _)) => admin.get("/users").status() == 200) == 1
+  })
+}
+
 test "a user replaces the password that they were given" {
   with_server(() => {
     agent = open_office().agent
