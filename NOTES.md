@@ -48,4 +48,5 @@
 - A manager may release a table that they drafted themselves.
 - An admin chooses each person's first password, so could sign in as them until they change it. To
   change someone's role or branch, or for a forgotten password, remove them and add them again. An
-  admin can't be removed.
+  admin may remove another admin, but not themselves.
+- If every admin is lost or can't be trusted, start the server with a new `ADMIN_NAME` to add one.

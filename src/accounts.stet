@@ -83,11 +83,14 @@ fn add(admin: Admin, request: Request, new: NewUser) -> Response {
   })
 }
 
-// An admin can't remove an admin, so there's always one left.
+// An admin may remove anyone but themselves, so there's always one left. `members.as_staff`
+// wouldn't cover another admin.
 fn remove(admin: Admin, request: Request, id: Str) -> Response {
   database.write(request, admin, (state, tx) => {
     access.check_role(tx, :admin)
-    members.remove_account(edit tx, id, members.as_staff(admin), database)
+    if id == tx.user_id { fail error.forbidden("Only another admin can remove you.") }
+
+    members.remove_account(edit tx, id, members.allowed_by_app(), database)
     state.agent_branches.remove(id)
     http.empty(204)
   })

@@ -94,7 +94,7 @@ test "an agent needs a real branch, and nobody else has one" {
   })
 }
 
-test "a removed user is locked out, and an admin can't be removed" {
+test "a removed user is locked out, and an admin can't remove themselves" {
   with_server(() => {
     admin = log_in("root")
     admin_id = admin.get("/users").text_at("items.0.id")
