@@ -272,6 +272,28 @@ fn schedule(
   client.post("/releases", plan.put("ends", midnight(ends)).finish())
 }
 
+test "pricing staff can't fill the store with drafts, and prices still go out at the limit" {
+  set_time_limit(2m)
+  with_server(() => {
+    office = open_office()
+    ids = List.filled_by(1_000, _ => office.draft(march))
+    refusal = office.pricer.post("/drafts", march)
+    expect refusal.status() == 409 and refusal.text_at("error") == "too_many_drafts"
+
+    // A release has its own copy, so any number of tables can go out through one place.
+    expect office.pricer.put("/drafts/{ids[0]}?revision=1", april).status() == 200
+    var last = ids[1]
+    for code in ["deira", "satwa"] {
+      expect schedule(office.manager, last, none, 9, [code]).status() == 201
+      expect office.pricer.delete("/drafts/{last}").status() == 204
+      last = office.draft(april)
+    }
+
+    expect office.agent.get("/branches/deira/card").text_at("prices.name") == "March"
+    expect office.pricer.get("/branches/satwa/card").text_at("prices.name") == "April"
+  })
+}
+
 test "a manager releases the revision that they saw, and later edits don't reach it" {
   with_server(() => {
     office = open_office()
