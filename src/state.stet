@@ -17,6 +17,9 @@ pub fn Branch.local_time(self, at: Moment) -> Text {
   zone.format("%-d %b %Y %H:%M (UTC%:z)", at)
 }
 
+// Each draft takes memory, and its table is checked again at startup.
+pub const max_drafts = 1_000
+
 pub data Draft { revision: Int, prices: SoundTable }
 
 // It has the manager's name and not their id, since it outlives their account.
@@ -93,6 +96,11 @@ pub State is saved_state.Stored {
 
     kept_is_revised = tx.keeps_rule("an edited draft gets a new revision", is_revised)
     proved require kept_is_revised
+
+    // A store that was over the limit before there was one can still shrink.
+    are_few = drafts.size() <= max(max_drafts, before.drafts.size())
+    kept_are_few = tx.keeps_rule("the drafts never grow past their limit", are_few)
+    proved require kept_are_few
 
     are_distinct = drafts.all_new_values(
       before.drafts,

@@ -85,6 +85,17 @@ test "an edited draft gets a new revision" {
     == "an edited draft gets a new revision"
 }
 
+test "the drafts never grow past their limit" {
+  draft = Draft { revision: 1, prices: sample_prices("March") }
+  count = each(999, 1_000, 1_002)
+  var before = sample_state()
+  for n in 1..count { before.drafts.put("d{n}", draft) }
+
+  expect broken_rule_from(before, :pricing, state => state.drafts.remove("d")) is none
+  expect broken_rule_from(before, :pricing, state => state.drafts.put("e", draft))
+    == if count < 1_000 { none } else { some("the drafts never grow past their limit") }
+}
+
 test "no new table has two methods that read alike" {
   rule = "no new table has two methods that read alike"
   table = sample_prices("March").table
