@@ -34,6 +34,8 @@
   ends when any of the method's promotions starts or ends, so the step may go on after its `until`.
 - A table has up to 20 methods and 30 example amounts, and a method up to 50 bands and 20
   promotions. Without `example_pesos`, they're 1,000, 5,000, 10,000, 20,000 and 50,000.
+- There can be 1,000 drafts at a time, among all staff. One can be deleted or reused as soon as it's
+  scheduled, since the release has its own copy.
 - Amounts go up to a billion, and rates up to 10,000. The sender's money and percentages have up to
   three places, pesos two and rates six. A number that needs more is refused, and never rounded.
 - A band has to charge less than its first payment.

@@ -7,7 +7,7 @@ import ./access { Pricer }
 import ./paging { Page, Wanted }
 import ./prices { PriceTable }
 import ./sheets { Sheet }
-import ./state { database, Draft }
+import ./state { database, Draft, max_drafts }
 import ./steps { BackwardStep, SoundTable }
 
 pub fn add_routes(edit router: http.Router<Text>) {
@@ -59,6 +59,10 @@ fn create(pricer: Pricer, request: Request, table: PriceTable) -> Response {
   if_sound(request, table, prices => {
     database.write(request, pricer.caller, (state, tx) => {
       access.check_role(tx, :pricing)
+      if state.drafts.size() >= max_drafts {
+        fail error.conflict("There are too many drafts. Delete one first.", code: "too_many_drafts")
+      }
+
       (id, draft) = (tx.new_id(), Draft { revision: 1, prices })
       state.drafts.insert(id, draft)
       http.json_of(201, DraftSummary(id, draft))
