@@ -99,6 +99,10 @@ test can_go_beside_cash {
   "Cash pickup\u{1}"    => false
   "Cash pick-up"        => false
   "Cash pick up"        => false
+  "Cash pick\u{2212}up" => false  // a minus sign
+  "Cash pick\u{2043}up" => false  // a hyphen bullet
+  "Cash\u{2800}pickup"  => false  // a blank in braille
+  "Cash pickup\u{fff9}" => false  // an unseen mark for annotations
   "\u{ff23}ash pickup"  => false
   "Cash pickup+"        => true
   "Cash pickup 2"       => true
