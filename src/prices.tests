@@ -109,3 +109,32 @@ test can_go_beside_cash {
   "Cash pickup (Cebu)"  => true
   "現金受取"            => true
 }
+
+// Returns the characters of one of Unicode's own classes.
+fn chars_of(property: Str) -> List<Char> {
+  ranges = unicode.property_ranges(property) else panic("there's no such property")
+  var found = List<Char>()
+  for i in 0..ranges.size by 2 {
+    for code in ranges[i]..=ranges[i + 1] { found.push(Char.of(u32(code)) else continue) }
+  }
+
+  found
+}
+
+test "no space, dash, punctuation or unseen character makes another method" {
+  property = each(
+    "White_Space",
+    "Dash",
+    "Punctuation",
+    "Default_Ignorable_Code_Point",
+    "Format",
+    "Control",
+    "Braille",
+  )
+  expect chars_of(property).filter(c => can_go_beside_cash("Cash pick{c}up")) == []
+}
+
+test "a letter, a digit or a currency sign does make another method" {
+  property = each("Uppercase_Letter", "Hiragana", "Decimal_Number", "Currency_Symbol")
+  expect chars_of(property).filter(c => not can_go_beside_cash("Cash pickup {c}")) == []
+}
