@@ -39,9 +39,9 @@
 - Amounts go up to a billion, and rates up to 10,000. The sender's money and percentages have up to
   three places, pesos two and rates six. A number that needs more is refused, and never rounded.
 - A band has to charge less than its first payment.
-- A table's methods need names that differ by more than case, spaces, hyphens, invisible characters
-  or forms such as full-width letters. A saved draft that breaks this can't be released until it's
-  revised. A release that breaks it runs on until it ends or is withdrawn.
+- A table's methods need names that differ in a letter, an accent, a number, a currency sign or a
+  "+". Case and forms such as full-width letters don't count. A saved draft that breaks this can't
+  be released until it's revised. A release that breaks it runs on until it ends or is withdrawn.
 - A release has 1 to 5,000 branches, which all take its table's currency. It can't start in the past
   or overlap another at the same branch. To replace one early, withdraw it first.
 - A withdrawal covers all of a release's branches, and is final. A branch with no release in force

@@ -11,14 +11,23 @@ pub type BranchCode = Text
   where 1 <= it.size <= 64 and it.bytes.all(c => c is 'a'..='z' | '0'..='9' | '-'),
     "must be 1 to 64 lower-case letters, digits and hyphens"
 
-// Returns the same text for names that a sender would read alike. It ignores case, spaces, hyphens,
-// characters that can't be seen, and forms such as full-width letters.
+// Returns the same text for names that a sender would read alike. It ignores case, forms such as
+// full-width letters, and every character that isn't known to tell two names apart.
 pub fn as_read(name: Str) -> Text {
   var kept = ""
-  for c in unicode.nfkc(name).chars {
-    is_unseen = c.is_space() or unicode.is_default_ignorable(c) or unicode.category(c) is :control
-    if not is_unseen and unicode.category(c) is not :dash_punctuation { kept.push_char(c) }
+  for cluster in unicode.graphemes(unicode.nfkc(name)) {
+    if cluster.starts_with(" ") { continue }  // NFKC writes signs such as ´ as a mark on a space.
+    for c in cluster.chars {
+      if is_telling(c) { kept.push_char(c) }
+    }
   }
 
   unicode.name_key(kept)
+}
+
+// Letters, their marks, numbers, currency signs and "+" are. A few letters and marks can't be seen.
+fn is_telling(c: Char) -> Bool {
+  category = unicode.category(c)
+  is_part_of_word = category.label[0] is 'L' | 'M' | 'N' and not unicode.is_default_ignorable(c)
+  is_part_of_word or category is :currency_symbol or c == '+'
 }
