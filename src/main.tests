@@ -596,6 +596,24 @@ test "a release can end at the last moment that can be written" {
   })
 }
 
+test "a time is refused if it couldn't be sent back in RFC 3339" {
+  with_server(() => {
+    office = open_office()
+    draft = office.draft(march)
+    too_late = "9999-12-31T23:59:59-05:00"  // In UTC, this is in the year 10000.
+    plan = json.object().put("draft", draft).put("revision", 1).put("branches", ["deira"])
+    expect office.manager.post("/releases", plan.put("ends", too_late).finish()).status() == 400
+    expect office.pricer.get("/drafts/{draft}/preview?at={too_late}").status() == 400
+
+    table = each(
+      march.replace("2027-03-04T00:00:00Z", too_late),
+      march.replace("2027-03-03T00:00:00Z", "0000-01-01T00:00:00+04:00"),
+    )
+    expect office.pricer.post("/drafts", table).status() == 400
+    expect office.pricer.put("/drafts/{draft}?revision=1", table).status() == 400
+  })
+}
+
 const sample_table: Str = embed "../sample-table.json"
 
 test "the README's table prints as a page" {
