@@ -5,6 +5,7 @@ import json { Json }
 import unicode
 import ./money { Amount, Bonus, Coin, Money, Percent, PesoAmount, Pesos, PesosPerUnit, Rate }
 import ./names { Currency, Name }
+import ./times
 
 // Prices the payments from `from` up to the next band. The fee comes out of the payment.
 pub data Band { from: Amount, fee: Amount, fee_percent: Percent = 0, rate: Rate }
@@ -61,6 +62,10 @@ pub PriceTable is Json
 // saved, or the server wouldn't start.
 pub fn PriceTable.has_distinct_methods(self) -> Bool {
   Set.of(@methods.map(method => names.as_read(method.name))).size == @methods.size
+}
+
+pub fn PriceTable.has_writable_times(self) -> Bool {
+  @methods.all(method => method.changes().all(at => times.is_writable(at)))
 }
 
 fn have_different_names(methods: [Method]) -> Bool {

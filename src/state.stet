@@ -7,6 +7,7 @@ import ./access { Role }
 import ./calendar
 import ./names { BranchCode, Currency, Name }
 import ./steps { SoundTable }
+import ./times
 
 pub data Branch { name: Name, currency: Currency, time_zone: Text }
 
@@ -36,6 +37,10 @@ pub data Release {
   scheduled: Signature,
   withdrawn: Signature? = none,
 } where starts < ends
+
+fn Release.has_writable_times(self) -> Bool {
+  times.is_writable(@starts) and times.is_writable(@ends) and @prices.table.has_writable_times()
+}
 
 // A release's place on one branch's calendar.
 pub data Edition { release: Text, starts: Moment }
@@ -113,6 +118,18 @@ pub State is saved_state.Stored {
         it => it.table.has_distinct_methods(),
       )
     tx.guard_rule("no new table has two methods that read alike", are_distinct)
+
+    are_writable = drafts.all_new_values(
+      before.drafts,
+      it => it.prices,
+      it => it.table.has_writable_times(),
+    )
+      and releases.all_changes(before.releases, (_, was, now) => {
+        release = now else return true
+        was is not none or release.has_writable_times()
+      })
+
+    tx.guard_rule("every new time can be written in RFC 3339", are_writable)
 
     is_manager = tx.role >= access.manager_rank
     is_published_by_manager = releases.all_changes(before.releases, (_, _, _) => is_manager)

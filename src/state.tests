@@ -2,7 +2,7 @@
 // would notice if a rule were weakened or removed.
 
 import ./model { hour }
-import ./prices { Band, Method, PriceTable }
+import ./prices { Band, Method, PriceTable, Promotion }
 
 const signature = Signature { by: "mara", at: hour(0) }
 const deira = Branch { name: "Deira", currency: "AED", time_zone: "Asia/Dubai" }
@@ -107,6 +107,31 @@ test "no new table has two methods that read alike" {
   // One that was saved before this rule can't be released.
   var before = sample_state()
   before.drafts.put("d", twice)
+  expect broken_rule_from(before, :manager, state => {
+    add_release(edit state, "s", 20, 30)
+    _ = state.releases.update("s", it => { it.prices = prices })
+  }) == rule
+
+  // If it was released already, it can still be withdrawn.
+  _ = before.releases.update("r", it => { it.prices = prices })
+  expect broken_rule_from(before, :manager, state => withdraw(edit state)) is none
+}
+
+test "every new time can be written in RFC 3339" {
+  rule = "every new time can be written in RFC 3339"
+  too_late = 80_000_000
+  expect broken_rule(:manager, state => add_release(edit state, "s", 20, too_late)) == rule
+
+  var table = sample_prices("March").table
+  promotions: List<Promotion> = [Promotion { name: "Long", ends: hour(too_late) }]
+  table.methods = [Method { ..table.methods[0], promotions }]
+  :sound(prices) = steps.judge(table) else panic("it has no steps")
+  expect broken_rule(:pricing, state => state.drafts.put("e", Draft { revision: 1, prices }))
+    == rule
+
+  // One that was saved before this rule can't be released.
+  var before = sample_state()
+  before.drafts.put("d", Draft { revision: 1, prices })
   expect broken_rule_from(before, :manager, state => {
     add_release(edit state, "s", 20, 30)
     _ = state.releases.update("s", it => { it.prices = prices })
