@@ -38,6 +38,7 @@
   scheduled, since the release has its own copy.
 - Amounts go up to a billion, and rates up to 10,000. The sender's money and percentages have up to
   three places, pesos two and rates six. A number that needs more is refused, and never rounded.
+- A time has to fall in the years 0 to 9999 once it's converted to UTC.
 - A band has to charge less than its first payment.
 - A table's methods need names that differ in a letter, an accent, a number, a currency sign or a
   "+". Case and forms such as full-width letters don't count. A saved draft that breaks this can't

@@ -115,8 +115,8 @@ an `Idempotency-Key` header.
   valid request gets past every check.
 
 **Checked as it runs,** and tested:
-- At every change: that no new table has two methods whose names read alike. The proved rules about
-  changes are checked there too.
+- At every change: that no new table has two methods whose names read alike, and that each new time
+  can be written in RFC 3339. The proved rules about changes are checked there too.
 - For every card: that its release hasn't ended or been withdrawn.
 
 **Only tested:**

@@ -9,6 +9,7 @@ import ./prices { PriceTable }
 import ./sheets { Sheet }
 import ./state { database, Draft, max_drafts }
 import ./steps { BackwardStep, SoundTable }
+import ./times { Time }
 
 pub fn add_routes(edit router: http.Router<Text>) {
   router.read("GET /drafts", list)
@@ -43,7 +44,7 @@ fn show(_: Pricer, id: Str) -> DraftReply {
   DraftReply { id, revision: draft.revision, table: draft.prices.table }
 }
 
-data When is http.Query { at: Moment? }
+data When is http.Query { at: Time? }
 data Preview is Json { revision: Int, at: Moment, changes_at: Moment?, prices: Sheet }
 
 fn preview(_: Pricer, request: Request, id: Str, when: When) -> Preview {
@@ -103,7 +104,7 @@ fn if_sound(
   table: PriceTable,
   save: fn(SoundTable) -> Response fails error.Error,
 ) -> Response {
-  error.check(table.has_distinct_methods(), "A table can't list a method twice.")
+  table.check_as_new()
   match request.compute(() => steps.judge(table)) {
     :sound(prices) => save(prices)
     :refused(found) => {

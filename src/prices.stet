@@ -1,6 +1,7 @@
 // A price table, and what a payment delivers under it.
 part proofs/prices
 
+import error
 import json { Json }
 import unicode
 import ./money { Amount, Bonus, Coin, Money, Percent, PesoAmount, Pesos, PesosPerUnit, Rate }
@@ -57,9 +58,14 @@ pub data PriceTable {
 
 pub PriceTable is Json
 
-// Two entries for one method would each be checked alone, and could hide a step between them.
-// This is stricter than the table's `where`, which also has to pass the tables that are already
+// These are stricter than the table's `where`, which also has to pass the tables that are already
 // saved, or the server wouldn't start.
+pub fn PriceTable.check_as_new(self) {
+  error.check(@has_distinct_methods(), "A table can't list a method twice.")
+  error.check(@has_writable_times(), "A promotion's times must be in the years 0 to 9999, in UTC.")
+}
+
+// Two entries for one method would each be checked alone, and could hide a step between them.
 pub fn PriceTable.has_distinct_methods(self) -> Bool {
   Set.of(@methods.map(method => names.as_read(method.name))).size == @methods.size
 }

@@ -10,6 +10,7 @@ import ./names { BranchCode }
 import ./paging { Page, Wanted }
 import ./prices { PriceTable }
 import ./state { database, Release, Signature }
+import ./times { Time }
 
 pub fn add_routes(edit router: http.Router<Text>) {
   router.read("GET /releases", list)
@@ -58,8 +59,8 @@ data Plan is Json {
   draft: Text,
   revision: Int,
   branches: List<BranchCode>,
-  starts: Moment?,
-  ends: Moment,
+  starts: Time?,
+  ends: Time,
 }
 
 fn schedule(manager: Manager, request: Request, plan: Plan) -> Response {
@@ -82,7 +83,7 @@ fn schedule(manager: Manager, request: Request, plan: Plan) -> Response {
       scheduled: sign(tx),
     }
 
-    error.check(release.prices.table.has_distinct_methods(), "The draft lists a method twice.")
+    release.prices.table.check_as_new()  // The draft may be older than one of those checks.
 
     id = tx.new_id()
     calendar.publish(edit state, id, release)
