@@ -658,6 +658,25 @@ test "a printed card shows all of an example's working, and each of a promotion'
   })
 }
 
+// A browser lays out a line as a whole, apart from what's in a <bdi> or a block of its own.
+test "a name that runs from right to left doesn't reorder the rest of its line" {
+  with_server(() => {
+    office = open_office()
+    eid = "عيد"
+    branch = json.object().put("name", eid).put("currency", "AED").put("time_zone", "Asia/Dubai")
+    expect office.manager.put("/branches/deira", branch.finish()).status() == 200
+
+    // Every name in the table begins with the same word.
+    table = sample_table.replace(`"name": "`, "\"name\": \"{eid} ")
+    expect schedule(office.manager, office.draft(table), none, 9).status() == 201
+
+    (_, body) = office.agent.get("/branches/deira/card.html").body.cut_text("</title>")
+    html = body else panic("the page has a title")
+    expect html.count(eid) == 5
+    expect html.count("<bdi>{eid}") + html.count("<h2>{eid}") == 5
+  })
+}
+
 test "an agent can't tell that there's a draft, another branch or another branch's release" {
   set_time_limit(5m)
   secret = each("draft", "branch", "release")
