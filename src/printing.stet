@@ -1,4 +1,5 @@
-// A rate card as a page to print for the counter.
+// A rate card as a page to print for the counter. A name may run from right to left, so one that
+// shares a line goes in a <bdi>, where it can't reorder the figures beside it.
 import markup
 import ./cards { Card }
 import ./examples { Example }
@@ -15,7 +16,7 @@ pub fn card_page(branch: Branch, card: Card) -> Html {
     <!doctype html><html lang="en"><meta charset="utf-8"><title>Rate card: {branch.name}</title>
     {style}
     <h1>Send money to the Philippines</h1>
-    <p>{branch.name} · {card.prices.name}</p>
+    <p><bdi>{branch.name}</bdi> · <bdi>{card.prices.name}</bdi></p>
     <p class="expiry">Expires {branch.local_time(card.expires_at)}</p>
     {sections}
     <footer>The fee comes out of what you hand over. Promotions don't add up: you get the best one.
@@ -91,7 +92,7 @@ fn promotion_line(sheet: Sheet, promotion: Promotion) -> Html {
   }
 
   if promotion.up_to is some(last) { terms.push("on payments up to {cash(sheet, last)}") }
-  "<p><b>{promotion.name}:</b> {terms.join(", ")}</p>"
+  "<p><b><bdi>{promotion.name}</bdi>:</b> {terms.join(", ")}</p>"
 }
 
 // Every amount is a multiple of the smallest coin, so the places that this drops are zeros.
