@@ -310,6 +310,18 @@ test "a manager releases the revision that they saw, and later edits don't reach
   })
 }
 
+// The claims on revisions follow a draft from one change to the next, and would allow this.
+test "a deleted draft can't come back with other prices under the revision that a manager saw" {
+  with_server(() => {
+    office = open_office()
+    draft = office.draft(march)
+    expect office.pricer.delete("/drafts/{draft}").status() == 204
+    expect office.pricer.put("/drafts/{draft}?revision={each(0, 1)}", april).status() == 404
+    expect office.draft(april) != draft
+    expect schedule(office.manager, draft, 2, 5).status() == 404
+  })
+}
+
 test "a release with a bad time or branch is refused whole" {
   with_server(() => {
     office = open_office()
