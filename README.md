@@ -94,9 +94,9 @@ an `Idempotency-Key` header.
 **Proved** of every change to the data, by any route:
 - Only a manager or an admin schedules or withdraws a release, or changes a branch. An agent never
   changes a draft, and only an admin assigns an agent to a branch.
-- A release has the prices of the draft revision that it names, and only changes by being withdrawn.
-  An edited draft gets a new revision, the drafts never grow past 1,000, and a branch keeps its
-  currency.
+- A release has the prices of the draft revision that it names, isn't backdated, and only changes by
+  being withdrawn. An edited draft gets a new revision, the drafts never grow past 1,000, and a
+  branch keeps its currency.
 - A release reaches just the branches that it lists, and no branch has two at once. It leaves them
   only by being withdrawn, and then leaves them all. None of that depends on the clock being right.
 

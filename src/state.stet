@@ -151,6 +151,10 @@ pub State is saved_state.Stored {
       tx.keeps_rule("a release has the prices of the revision that it names", is_as_seen)
     proved require kept_as_seen
 
+    is_ahead = releases.all_new_values(before.releases, it => it.starts, starts => starts >= tx.now)
+    kept_is_ahead = tx.keeps_rule("a release doesn't start before it's scheduled", is_ahead)
+    proved require kept_is_ahead
+
     is_fixed = releases.all_changes(before.releases, (_, was, now) => {
       earlier = was else return true
       now is some(later)

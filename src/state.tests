@@ -153,6 +153,12 @@ test "a release has the prices of the revision that it names" {
     == "a release has the prices of the revision that it names"
 }
 
+test "a release doesn't start before it's scheduled" {
+  expect broken_rule(:manager, state => add_release(edit state, "s", 0, 5)) is none
+  expect broken_rule(:manager, state => add_release(edit state, "s", -1, 5))
+    == "a release doesn't start before it's scheduled"
+}
+
 test "a release only changes by being withdrawn" {
   rule = "a release only changes by being withdrawn"
   april = sample_prices("April")
