@@ -163,10 +163,6 @@ fn add_editions(edit editions: Editions, id: Str, release: Release) {
   }
 
   for done, listed in release.branches {
-    invariant every i in 0..done {
-      (old editions).row((release.branches[i], release.ends)) is none
-    }
-
     invariant every code: Text, ends: Moment {
       is_done = any i in 0..done { release.branches[i] == code }
       editions.row((code, ends))
