@@ -11,9 +11,15 @@
   and "Cash collection" are checked apart, and so are names that differ by a look-alike letter from
   another alphabet. A fixed list of methods would close that.
 - **How long must releases be kept?** Here for good, so memory and startup time keep growing. A year
-  of daily releases to 5,000 branches takes about 230 MB and 4 s of startup. Each release's table is
-  also checked again at startup, which takes 30 ms for the largest that's allowed. If prices will
-  change many times a day at that size, old releases need archiving.
+  of daily releases to 5,000 branches takes about 230 MB and 4 s of startup. Every saved table is also
+  checked again at startup, which takes up to 50 ms for the largest that's allowed. Nothing limits
+  how many releases a manager makes. If prices will change many times a day at that size, old
+  releases need archiving.
+- **Who says what the smallest coin is?** Here each table does, and nothing compares it with the
+  currency. A dirham table that says 5 is checked, and has its examples worked out, only in fives.
+  A fixed coin for each currency would close that.
+- **Should people have to replace their first password?** Here they don't, so the admin who chose it
+  can act in their name until they do.
 
 ## Rules that must always hold
 1. I never pay more and have less arrive by the same method, whichever promotions are running.
@@ -49,7 +55,6 @@
   has no card, and never falls back on an older one.
 - Releases are kept for good. A branch can't be removed or change its currency.
 - A manager may release a table that they drafted themselves.
-- An admin chooses each person's first password, so could sign in as them until they change it. To
-  change someone's role or branch, or for a forgotten password, remove them and add them again. An
-  admin may remove another admin, but not themselves.
+- An admin chooses each person's first password. To change someone's role or branch, or for a
+  forgotten password, remove them and add them again.
 - If every admin is lost or can't be trusted, start the server with a new `ADMIN_NAME` to add one.

@@ -65,7 +65,7 @@ Each role may also do what those above it in this table may.
 | | `POST /releases` | `draft`, `revision`, `branches`, `ends`, and `starts` unless it's now |
 | | `POST /releases/:id/withdraw` | Cancels it, or stops it at once |
 | `admin` | `POST /users` | `name`, `password`, `role`, and an agent's `branch` |
-| | `GET /users`, `DELETE /users/:id` | |
+| | `GET /users`, `DELETE /users/:id` | An admin may remove anyone but themselves |
 
 Times are in RFC 3339. A list returns `items` and `next`, and takes `?from=NEXT&limit=N`. An error
 has an `error` code, a `message`, and often the `field` at fault. A write can be retried safely with
@@ -106,9 +106,9 @@ an `Idempotency-Key` header.
 - An agent may see their own branch, and no other.
 
 **Where the proofs stop:**
-- The proofs about a branch's releases start from an empty store, and follow each change. Data that
-  an earlier version saved isn't checked at startup. Those versions took ended releases off their
-  branches, so such a release has no card if the clock goes back to its time.
+- The proofs about a branch's releases start from an empty store, and follow each change. They don't
+  cover a store that an earlier version saved, which isn't checked at startup. Those versions took
+  ended releases off their branches, so such a release has no card if the clock goes back to it.
 - They take the library's word for who the caller is, and for how rows are stored.
 - They cover the values that are worked out and saved. That a route passes on the branch, times and
   revision that it was sent, and replies with what was worked out, is only tested. So is that a
@@ -122,9 +122,11 @@ an `Idempotency-Key` header.
 **Only tested:**
 - Who may call each route, and that no reply tells an agent of a draft, another branch or another
   branch's release.
+- That any account can be closed, and that an admin is always left.
+- That a deleted draft never comes back under a revision that a manager saw.
 - Which method names read alike, that a refusal lists all of a table's steps, and which promotion is
   named when several deliver the same.
 - Reading and writing JSON, the printed page and local times.
-- What happens in races, crashes and disk failures. Generated schedules, withdrawals, days and power
-  cuts are compared with a plain list of releases.
+- What happens in races, crashes and disk failures. Generated schedules, withdrawals, days, fast
+  clocks and power cuts are compared with a plain list of releases.
 - The largest table and release that the server allows, which test/run.py sends to the built one.
