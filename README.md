@@ -26,6 +26,10 @@ Raise one fee, and the table gets a 422, since AED 999.75 would deliver ₱15,06
 
     sed 's/"fee": 20/"fee": 25/' sample-table.json | api /drafts --json @-
 
+Releases are kept for good, so memory and startup time keep growing. A year of daily releases to
+5,000 branches takes about 230 MB and 4 s of startup. Every saved table is also checked again at
+startup, which takes up to 50 ms for the largest that's allowed.
+
 ## How a payment is priced
 
 A payment is all that the sender hands over. It's a multiple of the table's `smallest_coin`, as
@@ -38,6 +42,10 @@ through its `max_payment`, and a band runs up to the next one.
 A promotion can take `fee_off` from the fee, add `extra_rate` to the rate, and add a `bonus` in
 pesos. It can be limited to payments `from` and `up_to` an amount, and to the time from `starts`
 until `ends`. If several apply, the sender gets the one that delivers the most.
+
+Each method is checked for backward steps by itself, and two are the same only when their names read
+alike. Synonyms, such as "Cash pickup" and "Cash collection", count as different methods. So do
+names that differ by a look-alike letter from another alphabet.
 
 For each of the table's `example_pesos`, a card gives the smallest payment that delivers at least
 that much, and exactly what arrives. An amount that no payment delivers is listed as `out_of_reach`.
