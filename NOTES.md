@@ -15,6 +15,8 @@
 7. My branch has a card whenever a release that lists it is in force, and never one from a release
    that's withdrawn or only for other branches.
 8. My branch never has two releases at once.
+9. Only a manager or an admin sets a coin, and doing so never changes the cards of a release that's
+   already scheduled.
 
 ## Other rules
 - A band is chosen by the whole payment that's handed over, and the fee comes out of that.

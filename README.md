@@ -68,8 +68,10 @@ Each role may also do what those above it in this table may.
 | | `PUT /drafts/:id?revision=N` | The same. N is the revision that you last saw |
 | | `GET /drafts/:id/preview?at=TIME` | Its examples now, or at that time |
 | | `GET /drafts`, `GET /drafts/:id`, `DELETE /drafts/:id` | |
+| | `GET /currencies` | Each `code` and its `smallest_coin`, in order of code |
 | | `GET /branches`, `GET /releases`, `GET /releases/:id` | |
 | `manager` | `PUT /branches/:code` | `name`, `currency`, `time_zone` |
+| | `PUT /currencies/:code` | `smallest_coin` |
 | | `POST /releases` | `draft`, `revision`, `branches`, `ends`, and `starts` unless it's now |
 | | `POST /releases/:id/withdraw` | Cancels it, or stops it at once |
 | `admin` | `POST /users` | `name`, `password`, `role`, and an agent's `branch` |

@@ -14,6 +14,7 @@ import server/saved_state
 import ./access { Role }
 import ./accounts
 import ./branches
+import ./currencies
 import ./drafts
 import ./releases
 import ./state { database }
@@ -21,6 +22,7 @@ import ./state { database }
 fn add_routes(edit router: http.Router<Text>) {
   accounts.add_routes(edit router)
   branches.add_routes(edit router)
+  currencies.add_routes(edit router)
   drafts.add_routes(edit router)
   releases.add_routes(edit router)
   router.health("/healthz", () => true)

@@ -163,6 +163,59 @@ test "a user replaces the password that they were given" {
   })
 }
 
+fn set_coin(client: TestClient, currency: Str, coin: Str) -> Reply {
+  client.put("/currencies/{currency}", "\{\"smallest_coin\":{coin}}")
+}
+
+test "a manager sets each currency's coin, and pricing staff list them after a restart" {
+  with_server(() => {
+    Office { admin, manager, pricer, agent } = open_office()
+    expect pricer.get("/currencies").int_at("items.size") == 0
+    expect set_coin(pricer, "AED", "0.25").status() == 403
+    expect set_coin(manager, "KWD", "0.005").status() == 201
+    expect set_coin(admin, "AED", "1").status() == 201
+
+    dirham = `{"code":"AED","smallest_coin":0.250}`
+    changed = set_coin(manager, "AED", "0.25")
+    expect changed.status() == 200 and changed.body == dirham
+
+    kill()
+    start([])
+    expect pricer.get("/currencies").json_at("items")
+      == "[" + dirham + `,{"code":"KWD","smallest_coin":0.005}]`
+    expect agent.get("/currencies").status() == 403
+
+    first = pricer.get("/currencies?limit=1")
+    expect first.json_at("items") == "[{dirham}]"
+    expect pricer.get("/currencies?from={first.text_at("next")}").text_at("items.0.code") == "KWD"
+  })
+}
+
+test "a currency has three capital letters, and its coin has the limits of a table's" {
+  with_server(() => {
+    root = log_in("root")
+    for code in ["aed", "AE", "AEDS", "AE1"] { expect set_coin(root, code, "0.25").status() == 404 }
+    for coin in ["0", "0.0005", "0.2505", "-1", "1000000.001", "null"] {
+      expect set_coin(root, "AED", coin).status() == 400
+    }
+
+    expect set_coin(root, "AED", "0.001").status() == 201
+    expect set_coin(root, "AED", "1000000").status() == 200
+  })
+}
+
+test "of two coins that are set at once, one is the first and the other is kept" {
+  with_server(() => {
+    root = log_in("root")
+    coins = ["0.250", "0.500"]
+    statuses =
+      simulate(only: [], () => tasks.map_index(2, i => set_coin(root, "AED", coins[i]).status()))
+    expect statuses.sorted() == [200, 201]
+    expect root.get("/currencies").json_at("items.0.smallest_coin")
+      == if statuses[0] == 200 { coins[0] } else { coins[1] }
+  })
+}
+
 // The promotion runs on the scenes' third day.
 const march = """
   \{"name":"March","currency":"AED","smallest_coin":0.25,"example_pesos":[5000,20000,200000],
@@ -730,6 +783,7 @@ fn set_up_branch(name: Str) -> Customer {
   (manager, pricer, agent) =
     (log_in("{name}-manager"), log_in("{name}-pricer"), log_in("{name}-agent"))
 
+  _ = set_coin(manager, "AED", "0.25")
   draft = pricer.post("/drafts", march.replace("March", name)).text_at("id")
   _ = schedule(manager, draft, none, 5, [code, "{code}-kiosk"])
   _ = manager.post("/releases/{schedule(manager, draft, 5, 9, [code]).text_at("id")}/withdraw", "")

@@ -5,6 +5,7 @@ import server/saved_state { Tx }
 import server/store
 import ./access { Role }
 import ./calendar
+import ./money { Coin }
 import ./names { BranchCode, Currency, Name }
 import ./steps { SoundTable }
 import ./times
@@ -47,8 +48,9 @@ pub data Edition { release: Text, starts: Moment }
 pub type Editions = store.Table<(Text, Moment), Edition>  // by branch code and the release's end
 
 pub type State {
-  pub branches: store.Table<Text, Branch> = store.Table(),      // by code
+  pub branches: store.Table<Text, Branch> = store.Table(),  // by code
   pub agent_branches: store.Table<Text, Text> = store.Table(),  // from member id to branch code
+  pub coins: store.Table<Text, Coin> = store.Table(),  // each currency's smallest, by its code
   pub drafts: store.Table<Text, Draft> = store.Table(),
   pub releases: store.Table<Text, Release> = store.Table(),
   pub editions: Editions = store.Table(),
@@ -72,7 +74,7 @@ pub State is saved_state.Stored {
   keeps_members = true
 
   fn rules(before: State, after: State, edit tx: Tx) {
-    State { branches, agent_branches, drafts, releases, editions } = after
+    State { branches, agent_branches, coins, drafts, releases, editions } = after
 
     by_manager = branches.all_changes(before.branches, (_, _, _) => tx.role >= access.manager_rank)
     kept_by_manager = tx.keeps_rule("only a manager changes a branch", by_manager)
@@ -90,6 +92,16 @@ pub State is saved_state.Stored {
       agent_branches.all_changes(before.agent_branches, (_, _, _) => tx.role >= Role.admin.rank)
     kept_by_admin = tx.keeps_rule("only an admin assigns an agent to a branch", by_admin)
     proved require kept_by_admin
+
+    is_set_by_manager = coins.all_changes(before.coins, (_, _, _) => tx.role >= access.manager_rank)
+    kept_is_set_by_manager = tx.keeps_rule("only a manager sets a coin", is_set_by_manager)
+    proved require kept_is_set_by_manager
+
+    // A change leaves either the coins or the releases as they were.
+    spares_releases = coins.all_changes(before.coins, (_, _, _) => false)
+      or releases.all_changes(before.releases, (_, _, _) => false)
+    kept_spares_releases = tx.keeps_rule("setting a coin changes no release", spares_releases)
+    proved require kept_spares_releases
 
     by_pricer = drafts.all_changes(before.drafts, (_, _, _) => tx.role >= access.pricing_rank)
     kept_by_pricer = tx.keeps_rule("an agent never changes a draft", by_pricer)

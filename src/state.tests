@@ -30,6 +30,7 @@ fn add_release(edit state: State, id: Str, starts: Int, ends: Int, table: Name =
 fn sample_state() -> State {
   var state = State {}
   state.branches.put("deira", deira)
+  state.coins.put("AED", 1)
   state.drafts.put("d", Draft { revision: 1, prices: sample_prices("March") })
   add_release(edit state, "r", 10, 20)
   state
@@ -70,6 +71,21 @@ test "only an admin assigns an agent to a branch" {
   expect broken_rule(:admin, state => state.agent_branches.put("bo", "deira")) is none
   expect broken_rule(:manager, state => state.agent_branches.put("bo", "deira"))
     == "only an admin assigns an agent to a branch"
+}
+
+test "only a manager sets a coin" {
+  rule = "only a manager sets a coin"
+  currency = each("AED", "KWD")
+  expect broken_rule(:manager, state => state.coins.put(currency, 0.5)) is none
+  expect broken_rule(:pricing, state => state.coins.put(currency, 0.5)) == rule
+  expect broken_rule(:pricing, state => state.coins.remove("AED")) == rule
+}
+
+test "setting a coin changes no release" {
+  expect broken_rule(:manager, state => {
+    state.coins.put("AED", 0.5)
+    withdraw(edit state)
+  }) == "setting a coin changes no release"
 }
 
 test "an agent never changes a draft" {

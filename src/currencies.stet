@@ -1,0 +1,35 @@
+// Each currency's smallest coin. That's a fact about the money, so pricing staff don't choose it.
+import json { Json }
+import server/http { Request, Response }
+import server/verbs { Verbs }
+import ./access { Manager, Pricer }
+import ./money { Coin }
+import ./names { Currency }
+import ./paging { Page, Wanted }
+import ./state { database }
+
+pub fn add_routes(edit router: http.Router<Text>) {
+  router.read("GET /currencies", list)
+  router.write("PUT /currencies/:code", save)
+}
+
+data CurrencyReply is Json { code: Text, smallest_coin: Coin }
+
+fn list(_: Pricer, request: Request, wanted: Wanted) -> Page<CurrencyReply> {
+  database.read(request, state => {
+    Page(state.coins.all()
+      .page(wanted.from, wanted.limit, (code, coin) => CurrencyReply { code, smallest_coin: coin }))
+  })
+}
+
+data CurrencyForm is Json { smallest_coin: Coin }
+
+fn save(manager: Manager, request: Request, code: Currency, form: CurrencyForm) -> Response {
+  database.write(request, manager.caller, (state, tx) => {
+    access.check_role(tx, :manager)
+    is_first = not state.coins.has(code)
+    state.coins.put(code, form.smallest_coin)
+    reply = CurrencyReply { code, smallest_coin: form.smallest_coin }
+    http.json_of(if is_first { 201 } else { 200 }, reply)
+  })
+}
