@@ -681,6 +681,40 @@ test "a time is refused if it couldn't be sent back in RFC 3339" {
 
 const sample_table: Str = embed "../sample-table.json"
 
+// AED 1,000 delivers less than AED 999.75 does, but not less than AED 995.
+const fives_table = with_coin(sample_table.replace(`"fee": 20`, `"fee": 25`), "5")
+
+fn with_coin(table: Str, coin: Str) -> Text {
+  table.replace(`"smallest_coin": 0.25`, "\"smallest_coin\": {coin}")
+}
+
+test "a table can't hide a backward step by stating a larger coin" {
+  with_server(() => {
+    office = open_office()
+    expect set_coin(office.manager, "AED", "0.25").status() == 201
+    refusal = office.pricer.post("/drafts", fives_table)
+    expect refusal.status() == 409 and refusal.text_at("error") == "wrong_coin"
+    expect refusal.text_at("field") == "smallest_coin"
+    expect refusal.text_at("message") == "The smallest coin for AED is 0.25."
+    expect office.pricer.get("/drafts").int_at("items.size") == 0
+
+    in_quarters = fives_table.replace(`"smallest_coin": 5`, `"smallest_coin": 0.25`)
+    honest = office.pricer.post("/drafts", in_quarters)
+    expect honest.status() == 422 and honest.text_at("error") == "backward_steps"
+
+    smaller = office.pricer.post("/drafts", with_coin(sample_table, "0.05"))
+    expect smaller.status() == 409 and smaller.text_at("error") == "wrong_coin"
+    saved = office.pricer.post("/drafts", with_coin(sample_table, "0.250"))
+    expect saved.status() == 201
+
+    id = saved.text_at("id")
+    revised = office.pricer.put("/drafts/{id}?revision=1", fives_table)
+    expect revised.status() == 409 and revised.text_at("error") == "wrong_coin"
+    expect revised.text_at("field") == "smallest_coin"
+    expect office.pricer.get("/drafts/{id}").int_at("revision") == 1
+  })
+}
+
 test "the README's table prints as a page" {
   with_server(() => {
     office = open_office()
