@@ -59,8 +59,9 @@ fn add_user(admin: TestClient, name: Str, role: Role, branch: Str? = none) -> Re
 data Office { admin: TestClient, manager: TestClient, pricer: TestClient, agent: TestClient }
 
 // Opens the branches "deira" and "satwa", with someone in each role. The agent works at Deira.
-fn open_office() -> Office {
+fn open_office(has_coin: Bool = true) -> Office {
   admin = log_in("root")
+  if has_coin { expect set_coin(admin, "AED", "0.25").status() == 201 }
   for code in ["deira", "satwa"] { expect put_branch(admin, code).status() == 201 }
   expect add_user(admin, "mara", :manager).status() == 201
   expect add_user(admin, "paolo", :pricing).status() == 201
@@ -169,7 +170,7 @@ fn set_coin(client: TestClient, currency: Str, coin: Str) -> Reply {
 
 test "a manager sets each currency's coin, and pricing staff list them after a restart" {
   with_server(() => {
-    Office { admin, manager, pricer, agent } = open_office()
+    Office { admin, manager, pricer, agent } = open_office(has_coin: false)
     expect pricer.get("/currencies").int_at("items.size") == 0
     expect set_coin(pricer, "AED", "0.25").status() == 403
     expect set_coin(manager, "KWD", "0.005").status() == 201
@@ -575,6 +576,7 @@ fn check_against_list(actions: [Action]) {
   admin = log_in("root")
   all_codes: List<Text> = ["deira", "satwa"]
   for code in all_codes { expect put_branch(admin, code).status() == 201 }
+  expect set_coin(admin, "AED", "0.25").status() == 201
   draft = admin.post("/drafts", sample_table).text_at("id")
 
   var bookings = List<Booking>(), today = 1
@@ -691,7 +693,6 @@ fn with_coin(table: Str, coin: Str) -> Text {
 test "a table can't hide a backward step by stating a larger coin" {
   with_server(() => {
     office = open_office()
-    expect set_coin(office.manager, "AED", "0.25").status() == 201
     refusal = office.pricer.post("/drafts", fives_table)
     expect refusal.status() == 409 and refusal.text_at("error") == "wrong_coin"
     expect refusal.text_at("field") == "smallest_coin"

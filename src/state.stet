@@ -114,6 +114,27 @@ pub State is saved_state.Stored {
     kept_is_revised = tx.keeps_rule("an edited draft gets a new revision", is_revised)
     proved require kept_is_revised
 
+    // A table's check and its examples only cover the multiples of the coin that it states.
+    is_saved_in_coin = drafts.all_changes(before.drafts, (_, _, now) => {
+      table = now?.prices.table else return true
+      coin = coins.get(table.currency) else return true
+      table.smallest_coin == coin
+    })
+
+    kept_saved_in_coin =
+      tx.keeps_rule("a draft is saved with its currency's coin, if there is one", is_saved_in_coin)
+    proved require kept_saved_in_coin
+
+    is_released_in_coin = releases.all_changes(before.releases, (_, was, now) => {
+      release = now else return true
+      table = release.prices.table
+      was is not none or coins.get(table.currency) == table.smallest_coin
+    })
+
+    kept_released_in_coin =
+      tx.keeps_rule("a release is scheduled with its currency's coin", is_released_in_coin)
+    proved require kept_released_in_coin
+
     // A store that was over the limit before there was one can still shrink.
     are_few = drafts.size() <= max(max_drafts, before.drafts.size())
     kept_are_few = tx.keeps_rule("the drafts never grow past their limit", are_few)

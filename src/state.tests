@@ -101,6 +101,32 @@ test "an edited draft gets a new revision" {
     == "an edited draft gets a new revision"
 }
 
+test "a draft is saved with its currency's coin, if there is one" {
+  draft = Draft { revision: 2, prices: sample_prices("March") }
+  id = each("d", "new")
+  var before = sample_state()
+  expect broken_rule_from(before, :pricing, state => state.drafts.put(id, draft)) is none
+
+  before.coins.put("AED", each(0.25, 5))
+  expect broken_rule_from(before, :pricing, state => state.drafts.put(id, draft))
+    == "a draft is saved with its currency's coin, if there is one"
+  expect broken_rule_from(before, :pricing, state => state.drafts.remove("d")) is none
+
+  before.coins.remove("AED")
+  expect broken_rule_from(before, :pricing, state => state.drafts.put(id, draft)) is none
+}
+
+test "a release is scheduled with its currency's coin" {
+  var before = sample_state()
+  before.coins.put("USD", 1)
+  before.coins.remove("AED")
+  if each(false, true) { before.coins.put("AED", each(0.25, 5)) }
+
+  expect broken_rule_from(before, :manager, state => add_release(edit state, "s", 20, 30))
+    == "a release is scheduled with its currency's coin"
+  expect broken_rule_from(before, :manager, state => withdraw(edit state)) is none
+}
+
 test "the drafts never grow past their limit" {
   draft = Draft { revision: 1, prices: sample_prices("March") }
   count = each(999, 1_000, 1_002)
@@ -203,6 +229,7 @@ test "an edition matches its release, and overlaps no other" {
 
 test "an edition needs a branch that takes its release's currency" {
   var before = State {}
+  before.coins.put("AED", 1)
   before.drafts.put("d", Draft { revision: 1, prices: sample_prices("March") })
   if each(false, true) {
     before.branches.put("deira", Branch { ..deira, currency: "USD" })

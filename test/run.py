@@ -79,6 +79,7 @@ def main():
         with ThreadPoolExecutor(16) as pool:
             list(pool.map(lambda code: call(token, "PUT", f"/branches/{code}", BRANCH, 201), codes))
 
+        call(token, "PUT", "/currencies/KWD", {"smallest_coin": 0.001}, 201)
         assert len(call(token, "POST", "/drafts", largest_table(1), 422)["steps"]) == 20 * 48
         draft = call(token, "POST", "/drafts", largest_table(0), 201)["id"]
         preview = call(token, "GET", f"/drafts/{draft}/preview")
