@@ -1,9 +1,7 @@
 # Notes
 
 ## Open questions
-- **Who says what the smallest coin is?** Here each table does, and nothing compares it with the
-  currency. A dirham table that says 5 is checked, and has its examples worked out, only in fives.
-  A fixed coin for each currency would close that.
+None.
 
 ## Rules that must always hold
 1. I never pay more and have less arrive by the same method, whichever promotions are running.
@@ -17,6 +15,8 @@
 8. My branch never has two releases at once.
 9. Only a manager or an admin sets a coin, and doing so never changes the cards of a release that's
    already scheduled.
+10. A release is only scheduled with the coin that its currency has at that moment, so its check and
+    its examples cover every payment that I can hand over.
 
 ## Other rules
 - A band is chosen by the whole payment that's handed over, and the fee comes out of that.
@@ -33,6 +33,9 @@
 - Amounts go up to a billion, and rates up to 10,000. The sender's money and percentages have up to
   three places, pesos two and rates six. A number that needs more is refused, and never rounded.
 - A time has to fall in the years 0 to 9999 once it's converted to UTC.
+- No currency has a coin at first, on older data either. A manager may change one at any time, but
+  can't remove it. Releases that are already scheduled run on with their own coin. A saved draft
+  with another can still be read, previewed, corrected and deleted.
 - A band has to charge less than its first payment.
 - Two methods are the same only when their names read alike.
 - A table's methods need names that differ in a letter, an accent, a number, a currency sign or a

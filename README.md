@@ -17,6 +17,7 @@ That adds the first admin, listens on `HOST`:`PORT` (127.0.0.1:8080), and keeps 
 
     TOKEN=$(curl -s 127.0.0.1:8080/login --json '{"name": "root", "password": "a long password"}' | field token)
     api /branches/deira -X PUT --json '{"name": "Deira", "currency": "AED", "time_zone": "Asia/Dubai"}'
+    api /currencies/AED -X PUT --json '{"smallest_coin": 0.25}'
     DRAFT=$(api /drafts --json @sample-table.json | field id)
     api /releases --json '{"draft": "'$DRAFT'", "revision": 1, "branches": ["deira"], "ends": "2030-01-01T00:00:00Z"}'
     api /branches/deira/card
@@ -38,6 +39,10 @@ through its `max_payment`, and a band runs up to the next one.
 
     fee     = the band's fee + fee_percent of the payment, rounded down to a coin
     arrives = (payment - fee) × rate + bonus, rounded down to the method's payout_step
+
+A manager sets each currency's smallest coin, and a table has to state that one. With any other, it
+gets 409 `wrong_coin` when it's saved, revised or released. While a currency has no coin, its drafts
+may state any, but a release gets 409 `no_coin`.
 
 A promotion can take `fee_off` from the fee, add `extra_rate` to the rate, and add a `bonus` in
 pesos. It can be limited to payments `from` and `up_to` an amount, and to the time from `starts`

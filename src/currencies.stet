@@ -1,4 +1,5 @@
 // Each currency's smallest coin. That's a fact about the money, so pricing staff don't choose it.
+import error
 import json { Json }
 import server/http { Request, Response }
 import server/verbs { Verbs }
@@ -6,7 +7,8 @@ import ./access { Manager, Pricer }
 import ./money { Coin }
 import ./names { Currency }
 import ./paging { Page, Wanted }
-import ./state { database }
+import ./prices { PriceTable }
+import ./state { database, State }
 
 pub fn add_routes(edit router: http.Router<Text>) {
   router.read("GET /currencies", list)
@@ -32,4 +34,25 @@ fn save(manager: Manager, request: Request, code: Currency, form: CurrencyForm) 
     reply = CurrencyReply { code, smallest_coin: form.smallest_coin }
     http.json_of(if is_first { 201 } else { 200 }, reply)
   })
+}
+
+// While its currency has no coin, a draft may state any.
+pub fn check_for_draft(state: State, table: PriceTable) {
+  claim fails == (state.coins.row(table.currency) is some(fixed) and fixed != table.smallest_coin)
+
+  if state.coins.get(table.currency) is some(coin) and coin != table.smallest_coin {
+    fail error.with_field(wrong_coin(coin), "smallest_coin")
+  }
+}
+
+pub fn check_for_release(state: State, table: PriceTable) {
+  claim succeeds == (state.coins.row(table.currency) == table.smallest_coin)
+
+  coin = state.coins.get(table.currency)
+    else fail error.conflict("A manager has to set the currency's coin first.", code: "no_coin")
+  if coin != table.smallest_coin { fail wrong_coin(coin) }
+}
+
+fn wrong_coin(coin: Coin) -> error.Error {
+  error.conflict("The currency's smallest coin is {coin}.", code: "wrong_coin")
 }

@@ -4,6 +4,7 @@ import json { Json }
 import server/http { Request, Response }
 import server/verbs { Verbs }
 import ./access { Pricer }
+import ./currencies
 import ./paging { Page, Wanted }
 import ./prices { PriceTable }
 import ./sheets { Sheet }
@@ -64,6 +65,7 @@ fn create(pricer: Pricer, request: Request, table: PriceTable) -> Response {
         fail error.conflict("There are too many drafts. Delete one first.", code: "too_many_drafts")
       }
 
+      currencies.check_for_draft(state, prices.table)
       (id, draft) = (tx.new_id(), Draft { revision: 1, prices })
       state.drafts.insert(id, draft)
       http.json_of(201, DraftSummary(id, draft))
@@ -79,6 +81,7 @@ fn revise(pricer: Pricer, request: Request, id: Str, seen: Seen, table: PriceTab
     database.write(request, pricer.caller, (state, tx) => {
       access.check_role(tx, :pricing)
       var draft = state.draft_as_seen(id, seen.revision)
+      currencies.check_for_draft(state, prices.table)
       draft.revision += 1
       draft.prices = prices
       state.drafts.put(id, draft)

@@ -320,8 +320,9 @@ fn schedule(
   starts: Int?,
   ends: Int,
   codes: List<Text> = ["deira"],
+  revision: Int = 1,
 ) -> Reply {
-  var plan = json.object().put("draft", draft).put("revision", 1).put("branches", codes)
+  var plan = json.object().put("draft", draft).put("revision", revision).put("branches", codes)
   if starts is some(day) { plan = plan.put("starts", midnight(day)) }
   client.post("/releases", plan.put("ends", midnight(ends)).finish())
 }
@@ -561,11 +562,25 @@ type Reach = deira | satwa | both
 type Few = Int where 0 <= it <= 2
 type Delay = Int where 0 <= it <= 4
 type ServerClock = right | fast
-type Action = release(Reach, Delay, Few, ServerClock) | withdraw(Few) | next_day | crash
+
+type Action =
+  | release(Reach, Delay, Few, ServerClock)
+  | withdraw(Few)
+  | change_coin
+  | next_day
+  | crash
+
 type Actions = List<Action> where it.size <= 12
 
 // A release as SPEC.md and NOTES.md describe it, with no editions. Its times are days of March.
-data Booking { id: Text, codes: List<Text>, starts: Int, ends: Int, is_withdrawn: Bool = false }
+data Booking {
+  id: Text,
+  codes: List<Text>,
+  starts: Int,
+  ends: Int,
+  coin: Text,
+  is_withdrawn: Bool = false,
+}
 
 fn Booking.holds(self, code: Text, day: Int) -> Bool {
   not @is_withdrawn and @codes.has(code) and @starts <= day < @ends
@@ -576,8 +591,9 @@ fn check_against_list(actions: [Action]) {
   admin = log_in("root")
   all_codes: List<Text> = ["deira", "satwa"]
   for code in all_codes { expect put_branch(admin, code).status() == 201 }
-  expect set_coin(admin, "AED", "0.25").status() == 201
-  draft = admin.post("/drafts", sample_table).text_at("id")
+  var coin = "0.250"
+  expect set_coin(admin, "AED", coin).status() == 201
+  var draft = admin.post("/drafts", sample_table).text_at("id")
 
   var bookings = List<Booking>(), today = 1
   for action in actions {
@@ -598,7 +614,7 @@ fn check_against_list(actions: [Action]) {
 
         expect reply.status() == if is_taken { 409 } else { 201 }
         if not is_taken {
-          bookings.push(Booking { id: reply.text_at("id"), codes, starts, ends })
+          bookings.push(Booking { id: reply.text_at("id"), codes, starts, ends, coin })
         }
       }
       :withdraw(age) => {
@@ -607,6 +623,12 @@ fn check_against_list(actions: [Action]) {
         expect admin.post("/releases/{booking.id}/withdraw", "").status()
           == if is_over { 409 } else { 200 }
         if not is_over { booking.is_withdrawn = true }
+      }
+      :change_coin => {
+        coin = if coin == "0.250" { "0.500" } else { "0.250" }
+        expect set_coin(admin, "AED", coin).status() == 200
+        expect schedule(admin, draft, 30, 31).text_at("error") == "wrong_coin"
+        draft = admin.post("/drafts", with_coin(sample_table, coin)).text_at("id")
       }
       :next_day => {
         today += 1
@@ -623,6 +645,7 @@ fn check_against_list(actions: [Action]) {
       if bookings.first_where(it => it.holds(code, today)) is some(current) {
         expect card.text_at("release") == current.id and card.text_at("branch.code") == code
         expect card.text_at("expires_at") == midnight(current.ends)
+        expect card.json_at("prices.smallest_coin") == current.coin
       } else {
         expect card.text_at("error") == "no_release"
       }
@@ -696,7 +719,7 @@ test "a table can't hide a backward step by stating a larger coin" {
     refusal = office.pricer.post("/drafts", fives_table)
     expect refusal.status() == 409 and refusal.text_at("error") == "wrong_coin"
     expect refusal.text_at("field") == "smallest_coin"
-    expect refusal.text_at("message") == "The smallest coin for AED is 0.25."
+    expect refusal.text_at("message") == "smallest_coin: The currency's smallest coin is 0.250."
     expect office.pricer.get("/drafts").int_at("items.size") == 0
 
     in_quarters = fives_table.replace(`"smallest_coin": 5`, `"smallest_coin": 0.25`)
@@ -713,6 +736,88 @@ test "a table can't hide a backward step by stating a larger coin" {
     expect revised.status() == 409 and revised.text_at("error") == "wrong_coin"
     expect revised.text_at("field") == "smallest_coin"
     expect office.pricer.get("/drafts/{id}").int_at("revision") == 1
+  })
+}
+
+test "nothing is released until a manager has set its own currency's coin" {
+  with_server(() => {
+    office = open_office(has_coin: false)
+    expect set_coin(office.manager, "USD", "0.25").status() == 201
+    draft = office.draft(sample_table)
+    refusal = schedule(office.manager, draft, none, 9)
+    expect refusal.status() == 409 and refusal.text_at("error") == "no_coin"
+    expect office.agent.get("/branches/deira/card").text_at("error") == "no_release"
+
+    expect set_coin(office.pricer, "AED", "0.25").status() == 403
+    expect set_coin(office.manager, "AED", "0.25").status() == 201
+    expect set_coin(office.manager, "AED", "0.25").status() == 200
+    expect schedule(office.manager, draft, none, 9).status() == 201
+    card = office.agent.get("/branches/deira/card")
+    expect card.json_at("prices.methods.0.examples.0.quote.payment") == "81.000"
+  })
+}
+
+test "a draft with another coin can be read, corrected and deleted, but not released" {
+  with_server(() => {
+    office = open_office(has_coin: false)
+    (draft, spare) = (office.draft(fives_table), office.draft(fives_table))
+    expect set_coin(office.manager, "AED", "0.25").status() == 201
+    refusal = schedule(office.manager, draft, none, 9)
+    expect refusal.status() == 409 and refusal.text_at("error") == "wrong_coin"
+    expect refusal.text_at("message") == "The currency's smallest coin is 0.250."
+
+    expect office.pricer.get("/drafts/{draft}").status() == 200
+    expect office.pricer.get("/drafts/{draft}/preview").status() == 200
+    expect office.pricer.delete("/drafts/{spare}").status() == 204
+    expect office.pricer.put("/drafts/{draft}?revision=1", fives_table).status() == 409
+    expect office.pricer.put("/drafts/{draft}?revision=1", sample_table).status() == 200
+    expect schedule(office.manager, draft, none, 9, revision: 2).status() == 201
+  })
+}
+
+test "a release runs on with its own coin, and the next one needs the new coin" {
+  with_server(() => {
+    office = open_office()
+    draft = office.draft(sample_table)
+    expect schedule(office.manager, draft, none, 2).status() == 201
+    before = office.agent.get("/branches/deira/card")
+    expect set_coin(office.manager, "AED", "0.5").status() == 200
+
+    card = office.agent.get("/branches/deira/card")
+    expect card.json_at("prices") == before.json_at("prices")
+    expect card.json_at("prices.methods.0.examples.3.quote.payment") == "1320.750"
+
+    refusal = schedule(office.manager, draft, 2, 3)
+    expect refusal.status() == 409 and refusal.text_at("error") == "wrong_coin"
+    expect office.pricer.put("/drafts/{draft}?revision=1", with_coin(sample_table, "0.5")).status()
+      == 200
+    expect schedule(office.manager, draft, 2, 3, revision: 2).status() == 201
+
+    wait_past(midnight(2))
+    next = office.agent.get("/branches/deira/card")
+    expect next.json_at("prices.methods.0.examples.3.quote.payment") == "1321.000"
+    expect next.json_at("prices.methods.0.examples.3.quote.delivers") == "20005.00"
+  })
+}
+
+test "a table that's sent while its coin changes is either saved whole or refused" {
+  with_server(() => {
+    office = open_office()
+    draft = office.draft(sample_table)
+    replies = simulate(only: [], () => tasks.map_index(3, i => match i {
+      0 => set_coin(office.manager, "AED", "0.5")
+      1 => schedule(office.manager, draft, none, 9)
+      else => office.pricer.post("/drafts", sample_table)
+    }))
+
+    expect replies[0].status() == 200
+    for reply in replies[1..] {
+      expect reply.status() == 201 or reply.text_at("error") == "wrong_coin"
+    }
+
+    saved = office.pricer.get("/releases").int_at("items.size")
+      + office.pricer.get("/drafts").int_at("items.size")
+    expect saved == 1 + replies.count(reply => reply.status() == 201)
   })
 }
 

@@ -6,6 +6,7 @@ import server/saved_state { Tx }
 import server/verbs { Verbs }
 import ./access { Manager, Pricer }
 import ./calendar
+import ./currencies
 import ./names { BranchCode }
 import ./paging { Page, Wanted }
 import ./prices { PriceTable }
@@ -84,6 +85,7 @@ fn schedule(manager: Manager, request: Request, plan: Plan) -> Response {
     }
 
     release.prices.table.check_as_new()  // The draft may be older than one of those checks.
+    currencies.check_for_release(state, release.prices.table)
 
     id = tx.new_id()
     calendar.publish(edit state, id, release)
