@@ -36,6 +36,8 @@ None.
 - No currency has a coin at first, on older data either. A manager may change one at any time, but
   can't remove it. Releases that are already scheduled run on with their own coin. A saved draft
   with another can still be read, previewed, corrected and deleted.
+- A printed card's footer gives its release's coin, and says that a percentage fee is rounded down
+  to a multiple of it.
 - A band has to charge less than its first payment.
 - Two methods are the same only when their names read alike.
 - A table's methods need names that differ in a letter, an accent, a number, a currency sign or a

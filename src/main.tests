@@ -713,6 +713,10 @@ fn with_coin(table: Str, coin: Str) -> Text {
   table.replace(`"smallest_coin": 0.25`, "\"smallest_coin\": {coin}")
 }
 
+fn coin_line(coin: Str) -> Text {
+  "Payments are taken in multiples of {coin}. A percentage fee is rounded down to such a multiple."
+}
+
 test "a table can't hide a backward step by stating a larger coin" {
   with_server(() => {
     office = open_office()
@@ -754,6 +758,7 @@ test "nothing is released until a manager has set its own currency's coin" {
     expect schedule(office.manager, draft, none, 9).status() == 201
     card = office.agent.get("/branches/deira/card")
     expect card.json_at("prices.methods.0.examples.0.quote.payment") == "81.000"
+    expect office.agent.get("/branches/deira/card.html").contains(coin_line("AED 0.25"))
   })
 }
 
@@ -786,6 +791,7 @@ test "a release runs on with its own coin, and the next one needs the new coin" 
     card = office.agent.get("/branches/deira/card")
     expect card.json_at("prices") == before.json_at("prices")
     expect card.json_at("prices.methods.0.examples.3.quote.payment") == "1320.750"
+    expect office.agent.get("/branches/deira/card.html").contains(coin_line("AED 0.25"))
 
     refusal = schedule(office.manager, draft, 2, 3)
     expect refusal.status() == 409 and refusal.text_at("error") == "wrong_coin"
@@ -797,6 +803,7 @@ test "a release runs on with its own coin, and the next one needs the new coin" 
     next = office.agent.get("/branches/deira/card")
     expect next.json_at("prices.methods.0.examples.3.quote.payment") == "1321.000"
     expect next.json_at("prices.methods.0.examples.3.quote.delivers") == "20005.00"
+    expect office.agent.get("/branches/deira/card.html").contains(coin_line("AED 0.50"))
   })
 }
 

@@ -12,6 +12,7 @@ const style: Html = embed "card_style.html"
 
 pub fn card_page(branch: Branch, card: Card) -> Html {
   sections = card.prices.methods.map(offer => section(card.prices, offer))
+  coin = cash(card.prices, card.prices.smallest_coin)
   """
     <!doctype html><html lang="en"><meta charset="utf-8"><title>Rate card: {branch.name}</title>
     {style}
@@ -20,6 +21,7 @@ pub fn card_page(branch: Branch, card: Card) -> Html {
     <p class="expiry">Expires {branch.local_time(card.expires_at)}</p>
     {sections}
     <footer>The fee comes out of what you hand over. Promotions don't add up: you get the best one.
+    <br>Payments are taken in multiples of {coin}. A percentage fee is rounded down to such a multiple.
     <br>Release {card.release}, as of {branch.local_time(card.issued_at)}</footer></html>
     """
 }

@@ -89,7 +89,8 @@ def main():
         prices = call(token, "GET", card_path)["prices"]
         assert prices == preview["prices"]
         assert prices["methods"][19]["examples"][15]["quote"]["payment"] == Decimal("526315.790")
-        assert b"KWD 526,315.790" in call(token, "GET", card_path + ".html")
+        page = call(token, "GET", card_path + ".html")
+        assert b"KWD 526,315.790" in page and b"in multiples of KWD 0.001." in page
 
     # The first server was killed, so this shows what reached the disk.
     with running_server() as server:
