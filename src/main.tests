@@ -828,6 +828,29 @@ test "a table that's sent while its coin changes is either saved whole or refuse
   })
 }
 
+// The last build without coins saved this store, with the fives table in force at Deira until
+// 9 March. prices.json is from the card that it served.
+const old_header: [u8] = embed "../test/before_coins/state.0"
+const old_journal: [u8] = embed "../test/before_coins/state.1"
+const old_prices: Str = embed "../test/before_coins/prices.json"
+
+test "a release from before currencies had coins runs on, and can be withdrawn" {
+  // A real password hash matches nothing in a scene, so this adds another admin.
+  settings = ["ADMIN_NAME=lea", "ADMIN_PASSWORD=lea password"]
+  files = [("data/state.0", old_header), ("data/state.1", old_journal)]
+  scenarios.run(main, settings: settings, files: files, () => {
+    admin = log_in("lea")
+    card = admin.get("/branches/deira/card")
+    expect card.json_at("prices") == old_prices.trim()
+    expect admin.get("/branches/deira/card.html").contains(coin_line("AED 5"))
+
+    expect admin.get("/currencies").int_at("items.size") == 0
+    refusal = schedule(admin, admin.get("/drafts").text_at("items.0.id"), 9, 10)
+    expect refusal.status() == 409 and refusal.text_at("error") == "no_coin"
+    expect admin.post("/releases/{card.text_at("release")}/withdraw", "").status() == 200
+  })
+}
+
 test "the README's table prints as a page" {
   with_server(() => {
     office = open_office()
