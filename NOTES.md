@@ -1,7 +1,9 @@
 # Notes
 
 ## Open questions
-None.
+- **Must rule 11 hold on a server with under 512 MB?** Here it doesn't for the largest releases. With
+  384 MB and memory full, withdrawing one from 5,000 branches usually gets 507, until the server is
+  restarted with more. Closing that needs a withdrawal that doesn't edit each branch's calendar.
 
 ## Rules that must always hold
 1. I never pay more and have less arrive by the same method, whichever promotions are running.
@@ -17,6 +19,7 @@ None.
    already scheduled.
 10. A release is only scheduled with the coin that its currency has at that moment, so its check and
     its examples cover every payment that I can hand over.
+11. I can withdraw a release even when the store is full.
 
 ## Other rules
 - A band is chosen by the whole payment that's handed over, and the fee comes out of that.

@@ -31,6 +31,11 @@ Releases are kept for good, so memory and startup time keep growing. A year of d
 5,000 branches takes about 230 MB and 4 s of startup. Every saved table is also checked again at
 startup, which takes up to 50 ms for the largest that's allowed.
 
+Once the data takes three quarters of `STET_MEMORY` (by default, all that the machine or container
+has), new releases get 507, but a manager who is signed in can still withdraw one. **Give the server
+at least 512 MB.** When it's full it stops any request that needs over about 1% of its memory, and
+withdrawing a release to 5,000 branches takes about 5 MB.
+
 ## How a payment is priced
 
 A payment is all that the sender hands over. It's a multiple of the table's `smallest_coin`, as
@@ -119,6 +124,8 @@ an `Idempotency-Key` header.
 - A release is only refused a branch that doesn't exist, takes another currency or has another
   release during that time. A withdrawal is only refused if the release doesn't exist or is over.
 - An agent may see their own branch, and no other.
+- The withdrawal route always asks the store to let it through when full. Whether the store then
+  does is only tested.
 
 **Where the proofs stop:**
 - The proofs about a branch's releases start from an empty store, and follow each change. They don't
@@ -145,3 +152,6 @@ an `Idempotency-Key` header.
 - What happens in races, crashes and disk failures. Generated schedules, withdrawals, days, fast
   clocks and power cuts are compared with a plain list of releases.
 - The largest table and release that the server allows, which test/run.py sends to the built one.
+- That a manager can withdraw a release when memory is full: test/full_store.py, and for the largest
+  release slow/full_store_largest.py, which the gate doesn't run. **A full disk is untried.** The
+  store keeps about 1 MB of it in reserve, which the simulated disk never lets it use.

@@ -94,6 +94,9 @@ fn schedule(manager: Manager, request: Request, plan: Plan) -> Response {
 }
 
 fn withdraw(manager: Manager, request: Request, id: Str) -> Response {
+  // No test would miss that call, since a full store also lets a withdrawal through as a removal.
+  claim before calendar.withdraw(_, _, _) { Tx.allow_when_full called }
+
   database.write(request, manager.caller, (state, tx) => {
     access.check_role(tx, :manager)
     tx.allow_when_full()  // A wrong rate has to be stoppable even then.

@@ -16,8 +16,8 @@ CLIENT = urllib.request.build_opener(urllib.request.ProxyHandler({}))
 
 
 @contextlib.contextmanager
-def running_server():
-    settings = dict(os.environ, ADMIN_NAME=ADMIN["name"], ADMIN_PASSWORD=ADMIN["password"])
+def running_server(**more):
+    settings = dict(os.environ, ADMIN_NAME=ADMIN["name"], ADMIN_PASSWORD=ADMIN["password"], **more)
     server = subprocess.Popen([os.environ["PROGRAM"]], env=settings, stdout=subprocess.PIPE)
     try:
         assert server.stdout.readline(), "the server didn't start"
@@ -27,21 +27,25 @@ def running_server():
         server.wait()
 
 
-def call(token, method, path, body=None, status=200):
+def send(token, method, path, body=None):
     headers = {"Content-Type": "application/json"}
     if token:
         headers["Authorization"] = "Bearer " + token
     data = None if body is None else json.dumps(body).encode()
     request = urllib.request.Request(os.environ["URL"] + path, data, headers, method=method)
-    began = time.monotonic()
     try:
         reply = CLIENT.open(request, timeout=60)
     except urllib.error.HTTPError as refusal:
         reply = refusal
-    text = reply.read()
+    return reply.status, reply.read()
+
+
+def call(token, method, path, body=None, status=200):
+    began = time.monotonic()
+    got, text = send(token, method, path, body)
     if method != "PUT":
         print(f"{method} {path}: {time.monotonic() - began:.2f} s, {len(text)} bytes")
-    assert reply.status == status, (method, path, reply.status, text[:500])
+    assert got == status, (method, path, got, text[:500])
     return text if path.endswith(".html") else json.loads(text, parse_float=Decimal)
 
 
@@ -103,4 +107,5 @@ def main():
         assert server.wait(10) == 0, "the server didn't stop cleanly"
 
 
-main()
+if __name__ == "__main__":
+    main()
