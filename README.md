@@ -117,12 +117,16 @@ an `Idempotency-Key` header.
 - A release has the prices of the draft revision that it names, isn't backdated, and only changes by
   being withdrawn. An edited draft gets a new revision, the drafts never grow past 1,000, and a
   branch keeps its currency.
+- A release is only scheduled with the coin that its currency has at that moment. Once a currency
+  has a coin, a draft is only saved or revised with that one.
+- Only a manager or an admin sets a coin, and that changes no release, so no card's prices either.
 - A release reaches just the branches that it lists, and no branch has two at once. It leaves them
   only by being withdrawn, and then leaves them all. None of that depends on the clock being right.
 
 **Proved** of the checks that the routes call:
 - A release is only refused a branch that doesn't exist, takes another currency or has another
   release during that time. A withdrawal is only refused if the release doesn't exist or is over.
+- A table is only refused for its coin if its currency has another, or for a release, has none.
 - An agent may see their own branch, and no other.
 - The withdrawal route always asks the store to let it through when full. Whether the store then
   does is only tested.
@@ -131,10 +135,12 @@ an `Idempotency-Key` header.
 - The proofs about a branch's releases start from an empty store, and follow each change. They don't
   cover a store that an earlier version saved, which isn't checked at startup. Those versions took
   ended releases off their branches, so such a release has no card if the clock goes back to it.
+- "Every payment" means every multiple of the table's coin. A release that was scheduled before its
+  currency's coin was set or changed keeps its own, and isn't checked for payments in between.
 - They take the library's word for who the caller is, and for how rows are stored.
-- They cover the values that are worked out and saved. That a route passes on the branch, times and
-  revision that it was sent, and replies with what was worked out, is only tested. So is that a
-  valid request gets past every check.
+- They cover the values that are worked out and saved. That a route passes on the branch, times,
+  coin and revision that it was sent, and replies with what was worked out, is only tested. So is
+  that a valid request gets past every check.
 
 **Checked as it runs,** and tested:
 - At every change: that no new table has two methods whose names read alike, and that each new time
@@ -149,8 +155,9 @@ an `Idempotency-Key` header.
 - Which method names read alike, that a refusal lists all of a table's steps, and which promotion is
   named when several deliver the same.
 - Reading and writing JSON, the printed page and local times.
-- What happens in races, crashes and disk failures. Generated schedules, withdrawals, days, fast
-  clocks and power cuts are compared with a plain list of releases.
+- What happens in races, crashes and disk failures. Generated schedules, withdrawals, changes of
+  coin, days, fast clocks and power cuts are compared with a plain list of releases.
+- That a store from before currencies had coins opens, and serves the same prices.
 - The largest table and release that the server allows, which test/run.py sends to the built one.
 - That a manager can withdraw a release when memory is full: test/full_store.py, and for the largest
   release slow/full_store_largest.py, which the gate doesn't run. **A full disk is untried.** The
