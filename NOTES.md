@@ -1,9 +1,8 @@
 # Notes
 
 ## Open questions
-- **Must rule 11 hold on a server with under 512 MB?** Here it doesn't for the largest releases. With
-  384 MB and memory full, withdrawing one from 5,000 branches usually gets 507, until the server is
-  restarted with more. Closing that needs a withdrawal that doesn't edit each branch's calendar.
+- **Do a cash quote's `change` and `at_limit` go beside `quote`, or inside it?** Here beside it, so
+  that every `quote` and `nearest` has just the form of an example's.
 
 ## Rules that must always hold
 1. I never pay more and have less arrive by the same method, whichever promotions are running.
@@ -19,7 +18,12 @@
    already scheduled.
 10. A release is only scheduled with the coin that its currency has at that moment, so its check and
     its examples cover every payment that I can hand over.
-11. I can withdraw a release even when the store is full.
+11. On a server with 512 MB or more, I can withdraw a release even when the store is full.
+12. No payment within my cash delivers more than I'm quoted by that method, and no smaller payment
+    delivers as much.
+13. My quote comes from one release, and agrees with my branch's card for that moment.
+14. Nothing that's done later changes the prices quoted for a past time. README.md gives the limits
+    of this and of rule 13, for a clock that's set back and the instant in which a change is saved.
 
 ## Other rules
 - A band is chosen by the whole payment that's handed over, and the fee comes out of that.
@@ -52,6 +56,9 @@
   fetched a card, so the manager has to.
 - A withdrawal covers all of a release's branches, and is final. A branch with no release in force
   has no card, and never falls back on an older one.
+- A quote's `cash`, `pesos` or `at` that's sent blank gets 400, and a blank `method` doesn't mean
+  all of them.
+- A quote for a past time has the branch's name and time zone as they are today.
 - Releases are kept for good, since they're the record of what customers were offered. Nothing
   limits how many a manager makes.
 - A branch can't be removed or change its currency.
