@@ -4,6 +4,7 @@
 // In the sender's currency. It has three places for the dinars and the Omani rial.
 pub type Money = Decimal(3)
 pub type Amount = Money where 0 <= it <= 1_000_000_000
+pub type Cash = Money where 0.001 <= it <= 1_000_000_000
 pub type Coin = Money where 0.001 <= it <= 1_000_000
 
 pub type Pesos = Decimal(2)
