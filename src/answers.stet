@@ -146,3 +146,47 @@ fn most_within(cash: Amount, method: Method, coin: Coin, at: Moment) -> Quote? {
   if most < one_centavo { return none }
   examples.smallest_payment(most, method, coin, at)
 }
+
+// Says that this answer has the quote with the lowest rank, and is the first of any tie.
+pub spec fn is_best(position: Size?, asked: Asked, answers: [Answer]) -> Bool {
+  best = position else return every answer in answers { answer.quote is none }
+  best < answers.size and answers[best].quote is some(winner) and every i, answer in answers {
+    if answer.quote is some(other) {
+      (ours, theirs) = (rank(winner, asked), rank(other, asked))
+      ours < theirs or (ours == theirs and best <= i)
+    }
+  }
+}
+
+spec fn rank(quote: Quote, asked: Asked) -> (Int, Int) {
+  match asked {
+    :cash(_) => (-quote.delivers.units, quote.payment.units)
+    :pesos(_) => (quote.payment.units, -quote.delivers.units)
+  }
+}
+
+pub fn find_best(asked: Asked, answers: [Answer]) -> Size? {
+  claim is_best(result, asked, answers)
+
+  var best: Size? = none
+  for index, answer in answers {
+    invariant is_best(best, asked, answers[..index])
+
+    quote = answer.quote else continue
+    if best is some(i) and answers[i].quote is some(leader) and not beats(quote, leader, asked) {
+      continue
+    }
+
+    best = index
+  }
+
+  best
+}
+
+fn beats(one: Quote, other: Quote, asked: Asked) -> Bool {
+  (is_more, is_cheaper) = (one.delivers > other.delivers, one.payment < other.payment)
+  match asked {
+    :cash(_) => if one.delivers == other.delivers { is_cheaper } else { is_more }
+    :pesos(_) => if one.payment == other.payment { is_more } else { is_cheaper }
+  }
+}

@@ -60,3 +60,15 @@ test "answers agree with trying every coin" (sketch: Sketch, coarseness: model.F
     }
   }
 }
+
+fn paying(payment: Amount, delivers: Pesos) -> Answer {
+  Answer { name: "Test", quote: Quote { payment, fee: 0, rate: 1, bonus: 0, delivers } }
+}
+
+test "cash goes by the pesos and then the payment, pesos the other way round, and a tie by order" {
+  unquoted = Answer { name: "Test", reason: :too_little, nearest: paying(1, 999).quote }
+  answers: List<Answer> = [unquoted, paying(30, 90), paying(10, 50), paying(20, 90), paying(10, 60)]
+  expect find_best(:cash(30), answers + answers) == 3
+  expect find_best(:pesos(50), answers + answers) == 4
+  expect find_best(:cash(30), [unquoted]) is none
+}

@@ -6,10 +6,13 @@ import server/http { Request, Response, SignedIn }
 import server/page
 import server/verbs { Verbs }
 import ./access { Manager, Pricer }
+import ./answers { Answer }
 import ./cards { Card }
+import ./money { Cash, PesoAmount }
 import ./names { BranchCode, Currency, Name }
 import ./paging { Page, Wanted }
 import ./printing
+import ./quotations { Question, Quotation }
 import ./sheets { Sheet }
 import ./state { Branch, database }
 
@@ -18,6 +21,7 @@ pub fn add_routes(edit router: http.Router<Text>) {
   router.write("PUT /branches/:code", save)
   router.read("GET /branches/:code/card", show_card)
   router.read("GET /branches/:code/card.html", print_card)
+  router.read("GET /branches/:code/quote", show_quote)
 }
 
 data BranchReply is Json { code: Text, name: Text, currency: Text, time_zone: Text }
@@ -87,8 +91,68 @@ fn current_card(caller: SignedIn<Text>, request: Request, code: Str) -> (Branch,
   now = Clock.now()
   database.read(request, state => {
     branch = access.branch(state, caller, code)
-    card = cards.issue(state, code, now)
-      else fail error.new(404, "No release is in force at this branch.", code: "no_release")
+    card = cards.issue(state, code, now) else fail no_release()
     (branch, card)
+  })
+}
+
+fn no_release() -> error.Error {
+  error.new(404, "No release is in force at this branch.", code: "no_release")
+}
+
+data QuoteQuery { cash: Cash?, pesos: PesoAmount?, method: Text? }
+QuoteQuery is http.Query { null_is_none = false }
+
+fn QuoteQuery.question(self) -> Question {
+  match (@cash, @pesos) {
+    (some(cash), none) => Question { asked: :cash(cash), method: @method }
+    (none, some(pesos)) => Question { asked: :pesos(pesos), method: @method }
+    else => fail error.bad_request("Give exactly one of cash and pesos.")
+  }
+}
+
+data QuoteReply is Json {
+  branch: BranchReply,
+  release: Text,
+  issued_at: Moment,
+  expires_at: Moment,
+  expires_local: Text,
+  cash: Cash?,
+  pesos: PesoAmount?,
+  methods: List<Answer>,
+  best: Text?,
+}
+
+fn show_quote(
+  caller: SignedIn<Text>,
+  request: Request,
+  code: BranchCode,
+  query: QuoteQuery,
+) -> QuoteReply {
+  (branch, quotation) = find_quotation(caller, request, code, query)
+  QuoteReply {
+    branch: BranchReply(code, branch),
+    release: quotation.release,
+    issued_at: quotation.issued_at,
+    expires_at: quotation.expires_at,
+    expires_local: branch.local_time(quotation.expires_at),
+    cash: query.cash,
+    pesos: query.pesos,
+    methods: quotation.methods,
+    best: quotation.best,
+  }
+}
+
+fn find_quotation(
+  caller: SignedIn<Text>,
+  request: Request,
+  code: Str,
+  query: QuoteQuery,
+) -> (Branch, Quotation) {
+  (question, now) = (query.question(), Clock.now())
+  database.read(request, state => {
+    branch = access.branch(state, caller, code)
+    quotation = quotations.issue(state, code, question, now) else fail no_release()
+    (branch, quotation)
   })
 }

@@ -28,6 +28,7 @@ pub fn issue(state: State, code: Str, now: Moment) -> Card? {
     card.issued_at == now
       and state.releases.row(card.release) is some(named)
       and card.is_from(named)
+      and card.expires_at == expiry(named, now)
   }
 
   // A card's release was scheduled for this branch, and is in its currency.
@@ -44,6 +45,22 @@ pub fn issue(state: State, code: Str, now: Moment) -> Card? {
     }
   }
 
+  (id, release) = try release_in_force(state, code, now)
+  table = release.prices.table
+  prices = Sheet(release.prices, now)
+  expires_at = expiry(release, now)
+
+  prove every at: Moment {
+    if now <= at < expires_at { prices.is_right(table, at) }
+  } by {
+    sheets.stays_right(prices, table, now, at)
+  }
+
+  Card { release: id, issued_at: now, expires_at, prices }
+}
+
+// Returns the release that the branch's cards and quotes come from now, with its id.
+pub fn release_in_force(state: State, code: Str, now: Moment) -> (Text, Release)? {
   (_, edition) = try calendar.next_edition(state.editions, code, now)
 
   // Neither panic below is reached with data that the routes saved.
@@ -57,19 +74,12 @@ pub fn issue(state: State, code: Str, now: Moment) -> Card? {
   }
 
   if now < release.starts { return none }
+  (edition.release, release)
+}
 
-  table = release.prices.table
-  prices = Sheet(release.prices, now)
-  expires_at = match sheets.next_change(table, now) {
+pub fn expiry(release: Release, issued_at: Moment) -> Moment {
+  match sheets.next_change(release.prices.table, issued_at) {
     some(change) => min(change, release.ends)
     none => release.ends
   }
-
-  prove every at: Moment {
-    if now <= at < expires_at { prices.is_right(table, at) }
-  } by {
-    sheets.stays_right(prices, table, now, at)
-  }
-
-  Card { release: edition.release, issued_at: now, expires_at, prices }
 }

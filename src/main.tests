@@ -912,6 +912,191 @@ test "a name that runs from right to left doesn't reorder the rest of its line" 
   })
 }
 
+fn ask(client: TestClient, query: Str) -> Reply { client.get("/branches/deira/quote?{query}") }
+
+// Opens the office with this table in force at Deira.
+fn office_with(table: Str) -> Office {
+  office = open_office()
+  expect schedule(office.manager, office.draft(table), none, 9).status() == 201
+  office
+}
+
+// Puts all of one method's answer but its name and working on a line.
+fn outline(reply: Reply, index: Int) -> Text {
+  var parts = List<Text>()
+  for field in ["reason", "quote", "nearest", "change", "at_limit"] {
+    if not reply.json_at("methods.{index}").contains("\"{field}\":") { continue }
+    path = "methods.{index}.{field}"
+    parts.push(match field {
+      "reason" => reply.text_at(path)
+      "quote" | "nearest" =>
+        "{field} {reply.json_at("{path}.payment")} for {reply.json_at("{path}.delivers")}"
+      else => "{field} {reply.json_at(path)}"
+    })
+  }
+
+  parts.join(", ")
+}
+
+test "cash is quoted the most pesos that it can deliver, for the smallest payment" {
+  with_server(() => {
+    agent = office_with(sample_table).agent
+    reply = ask(agent, "cash=500")
+    expect reply.json_at("methods.0")
+      == `{"name":"Cash pickup","quote":{"payment":500.000,"fee":15.000,"rate":15.200000,"bonus":100.00,"delivers":7472.00,"promotion":"Pasalubong"},"change":0.000,"at_limit":false}`
+    expect outline(reply, 1) == "quote 499.750 for 7472.50, change 0.250, at_limit false"
+    expect reply.json_at("methods.1.quote.fee") == "9.750"
+    expect reply.text_at("best") == "Bank deposit"
+    expect reply.json_at("cash") == "500.000" and not reply.contains(`"pesos"`)
+
+    card = agent.get("/branches/deira/card")
+    for field in ["branch", "release", "expires_at", "expires_local"] {
+      expect reply.json_at(field) == card.json_at(field)
+    }
+
+    larger = ask(agent, "cash=1000")
+    expect outline(larger, 0) == "quote 1000.000 for 15094.00, change 0.000, at_limit false"
+    expect outline(larger, 1) == "quote 999.750 for 15021.25, change 0.250, at_limit false"
+    expect larger.text_at("best") == "Cash pickup"
+  })
+}
+
+test "pesos are quoted the smallest payment that delivers them, as an example is" {
+  with_server(() => {
+    agent = office_with(sample_table).agent
+    cases = [
+      ("7400", "quote 500.000 for 7472.00", "quote 495.000 for 7400.06", "Bank deposit"),
+      ("10000", "quote 666.500 for 10002.00", "quote 667.250 for 10000.18", "Cash pickup"),
+      ("100", "quote 50.000 for 532.00", "quote 50.000 for 678.62", "Bank deposit"),
+      (
+        "50000",
+        "out_of_reach, nearest 3000.000 for 45694.00",
+        "quote 3282.500 for 50002.62",
+        "Bank deposit",
+      ),
+    ]
+    for (pesos, pickup, bank, best) in cases {
+      reply = ask(agent, "pesos={pesos}")
+      expect outline(reply, 0) == pickup and outline(reply, 1) == bank
+      expect reply.text_at("best") == best
+      expect reply.json_at("pesos") == "{pesos}.00" and not reply.contains(`"cash"`)
+    }
+
+    card = agent.get("/branches/deira/card")
+    for i in 0..2 {
+      expect ask(agent, "pesos=10000").json_at("methods.{i}.quote")
+        == card.json_at("prices.methods.{i}.examples.2.quote")
+    }
+  })
+}
+
+test "a quote says when cash is too little for a method, or over its limit" {
+  with_server(() => {
+    agent = office_with(sample_table).agent
+    small = ask(agent, "cash=40")
+    expect outline(small, 0) == "too_little, nearest 50.000 for 532.00"
+    expect outline(small, 1) == "too_little, nearest 50.000 for 678.62"
+    expect not small.contains(`"best"`)
+
+    expect outline(ask(agent, "cash=3000"), 0)
+      == "quote 3000.000 for 45694.00, change 0.000, at_limit false"
+    large = ask(agent, "cash=5000")
+    expect outline(large, 0) == "quote 3000.000 for 45694.00, change 2000.000, at_limit true"
+    expect outline(large, 1) == "quote 5000.000 for 76366.25, change 0.000, at_limit false"
+    expect large.text_at("best") == "Bank deposit"
+  })
+}
+
+fn with_payout_step(step: Int) -> Text {
+  sample_table.replace(`"payout_step": 1,`, "\"payout_step\": {step},")
+}
+
+test "a payment that delivers nothing is never quoted" {
+  with_server(() => {
+    office = office_with(with_payout_step(1_000))
+    expect outline(ask(office.agent, "cash=60"), 0) == "too_little, nearest 81.000 for 1000.00"
+    expect outline(ask(office.agent, "cash=140"), 0)
+      == "quote 81.000 for 1000.00, change 59.000, at_limit false"
+    expect outline(ask(office.agent, "pesos=50000"), 0)
+      == "out_of_reach, nearest 2954.750 for 45000.00"
+
+    useless = office.draft(with_payout_step(50_000))
+    expect schedule(office.manager, useless, none, 9, ["satwa"]).status() == 201
+    expect outline(office.pricer.get("/branches/satwa/quote?cash=3000"), 0) == "too_little"
+  })
+}
+
+test "a quote can be kept to one method, by any name that reads like it" {
+  with_server(() => {
+    agent = office_with(sample_table).agent
+    reply = ask(agent, "cash=500&method=cash-PICKUP")
+    expect reply.int_at("methods.size") == 1 and reply.text_at("methods.0.name") == "Cash pickup"
+    expect reply.text_at("best") == "Cash pickup"
+
+    for method in ["GCash", "Cash", ""] {
+      refusal = ask(agent, "cash=500&method={method}")
+      expect refusal.status() == 404 and refusal.text_at("error") == "no_method"
+    }
+  })
+}
+
+test "a quote takes one amount, within the limits and in the release's own coin" {
+  with_server(() => {
+    office = office_with(sample_table)
+    for query in ["cash=500&pesos=100", "", "cash=500&pesos=", "cash=500&cash=600"] {
+      expect ask(office.agent, query).status() == 400
+    }
+
+    for cash in ["0", "-500", "500.0001", "many", ""] {
+      expect ask(office.agent, "cash={cash}").status() == 400
+    }
+
+    for pesos in ["0", "0.001", "1000000000.01"] {
+      expect ask(office.agent, "pesos={pesos}").status() == 400
+    }
+
+    refusal = ask(office.agent, "cash=500.1")
+    expect refusal.status() == 400 and refusal.text_at("field") == "cash"
+    expect refusal.text_at("message").contains("0.25")
+
+    expect set_coin(office.manager, "AED", "0.5").status() == 200
+    expect ask(office.agent, "cash=500.25").json_at("methods.0.quote.delivers") == "7475.00"
+  })
+}
+
+test "a quote is for whoever may fetch the card, while there is one" {
+  with_server(() => {
+    office = office_with(sample_table)
+    expect add_user(office.admin, "bo", :agent, "satwa").status() == 201
+    expect ask(log_in("bo"), "cash=500").status() == 403
+    expect ask(anonymous(), "cash=500").status() == 401
+
+    id = ask(office.pricer, "cash=500").text_at("release")
+    expect office.manager.post("/releases/{id}/withdraw", "").status() == 200
+    refusal = ask(office.agent, "cash=500")
+    expect refusal.status() == 404 and refusal.text_at("error") == "no_release"
+  })
+}
+
+test "the most cash at the highest rate is quoted in full" {
+  terms = `"max_payment":1000000000,"bands":[{"from":1,"fee":0,"rate":10000}]`
+  table = """
+    \{"name":"Vast","currency":"AED","smallest_coin":0.25,
+     "methods":[\{"name":"A",{terms}},\{"name":"B",{terms}}]}
+    """
+  with_server(() => {
+    agent = office_with(table).agent
+    reply = ask(agent, "cash=1000000000")
+    for i in 0..2 {
+      expect outline(reply, i)
+        == "quote 1000000000.000 for 10000000000000.00, change 0.000, at_limit false"
+    }
+
+    expect reply.text_at("best") == "A"
+    expect ask(agent, "cash=1000000000.25").status() == 400
+  })
+}
+
 test "an agent can't tell that there's a draft, another branch or another branch's release" {
   set_time_limit(5m)
   secret = each("draft", "branch", "release")
@@ -931,6 +1116,7 @@ test "an agent can't tell that there's a draft, another branch or another branch
 
     for code in ["deira", "satwa", "karama"] {
       worlds.also_get(["/branches/{code}/card", "/branches/{code}/card.html"])
+      worlds.also_get(["/branches/{code}/quote?cash=500", "/branches/{code}/quote?cash=500.1"])
     }
   })
 }
@@ -967,7 +1153,7 @@ fn set_up_branch(name: Str) -> Customer {
       (pricer, "POST PUT DELETE /* except /drafts/* /login /logout /password"),
       (
         agent,
-        "/* except /branches/:code/card /branches/:code/card.html /login /logout /password /healthz",
+        "/* except /branches/:code/card /branches/:code/card.html /branches/:code/quote /login /logout /password /healthz",
       ),
     ],
   }
