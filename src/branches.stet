@@ -22,6 +22,7 @@ pub fn add_routes(edit router: http.Router<Text>) {
   router.read("GET /branches/:code/card", show_card)
   router.read("GET /branches/:code/card.html", print_card)
   router.read("GET /branches/:code/quote", show_quote)
+  router.read("GET /branches/:code/quote.html", print_quote)
 }
 
 data BranchReply is Json { code: Text, name: Text, currency: Text, time_zone: Text }
@@ -141,6 +142,16 @@ fn show_quote(
     methods: quotation.methods,
     best: quotation.best,
   }
+}
+
+fn print_quote(
+  caller: SignedIn<Text>,
+  request: Request,
+  code: BranchCode,
+  query: QuoteQuery,
+) -> Response {
+  (branch, quotation) = find_quotation(caller, request, code, query)
+  page.html(200, printing.slip_page(branch, quotation))
 }
 
 fn find_quotation(

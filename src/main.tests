@@ -1097,6 +1097,82 @@ test "the most cash at the highest rate is quoted in full" {
   })
 }
 
+// Returns a slip's text, with a bar after each heading, paragraph and row.
+fn slip(client: TestClient, query: Str) -> Text {
+  reply = client.get("/branches/deira/quote.html?{query}")
+  expect reply.status() == 200
+  var html = reply.body.replace("</th>", ": ").replace("\n", "").replace("&#39;", "'")
+  for tag in ["</h2>", "</p>", "</tr>"] { html = html.replace(tag, " | ") }
+  html.split('<').map(piece => Text(piece.cut('>').1 else piece)).join("")
+}
+
+test "a slip shows each method's working and change, and says when its limit is reached" {
+  with_server(() => {
+    office = office_with(sample_table)
+    branch = `{"name":"Deira","currency":"AED","time_zone":"Asia/Dubai"}`
+    expect office.manager.put("/branches/deira", branch).status() == 200
+    card = office.agent.get("/branches/deira/card")
+
+    text = slip(office.agent, "cash=5000")
+    expect text.contains(
+      "Deira · Handing over at most AED 5,000.00 | Expires {card.text_at("expires_local")} | Best for you: Bank deposit |"
+    )
+    expect text.contains(
+      "Cash pickup | This method's limit is reached: it takes at most AED 3,000.00. | Hand over: AED 3,000.00 | Fee: AED 20.00 | Pesos per AED: 15.3 | Promotion: Pasalubong | Bonus: ₱100.00 | Arrives: ₱45,694.00 | Your change: AED 2,000.00 |"
+    )
+    expect text.contains(
+      "Bank deposit | Hand over: AED 5,000.00 | Fee: AED 25.00 | Pesos per AED: 15.35 | Arrives: ₱76,366.25 | The fee comes out"
+    )
+    expect text.contains(
+      coin_line("AED 0.25") + "Release {card.text_at("release")}, as of 1 Mar 2027"
+    )
+
+    expect office.agent.get("/branches/satwa/quote.html?cash=5000").status() == 403
+    expect office.agent.get("/branches/deira/quote.html?cash=500.1").status() == 400
+  })
+}
+
+test "a slip says why there's no quote, and gives the nearest one" {
+  with_server(() => {
+    agent = office_with(sample_table).agent
+    small = slip(agent, "cash=40")
+    expect small.count(
+      "That's too little for this method. The smallest payment that delivers anything is: | Hand over: AED 50.00 |"
+    ) == 2
+    expect not small.contains("Best") and not small.contains("change")
+
+    large = slip(agent, "pesos=50000&method=cash+pickup")
+    expect large.contains("Delivering at least ₱50,000.00") and not large.contains("Bank")
+    expect large.contains(
+      "This method can't deliver that much within its limit of AED 3,000.00. The nearest is: | Hand over: AED 3,000.00 |"
+    )
+  })
+}
+
+test "a slip says so if a method delivers nothing at all" {
+  with_server(() => {
+    agent = office_with(with_payout_step(50_000)).agent
+    for query in ["cash=3000", "pesos=100"] {
+      expect slip(agent, query)
+        .contains("Cash pickup | No payment by this method delivers anything. | Bank deposit")
+    }
+  })
+}
+
+test "a slip prints each name as its characters, where it can't reorder a line" {
+  with_server(() => {
+    office =
+      office_with(sample_table.replace("Cash pickup", "<b>Cash").replace("Pasalubong", "<i>Gift"))
+    branch = `{"name":"<u>Deira","currency":"AED","time_zone":"Asia/Dubai"}`
+    expect office.manager.put("/branches/deira", branch).status() == 200
+
+    html = office.agent.get("/branches/deira/quote.html?cash=1000").body
+    expect html.contains("<h2>&lt;b&gt;Cash</h2>") and html.contains("<bdi>&lt;b&gt;Cash</bdi>")
+    expect html.contains("<td>&lt;i&gt;Gift</td>") and html.contains("<bdi>&lt;u&gt;Deira</bdi>")
+    expect not ["<b>Cash", "<i>", "<u>"].any(tag => html.contains(tag))
+  })
+}
+
 test "an agent can't tell that there's a draft, another branch or another branch's release" {
   set_time_limit(5m)
   secret = each("draft", "branch", "release")
@@ -1117,6 +1193,7 @@ test "an agent can't tell that there's a draft, another branch or another branch
     for code in ["deira", "satwa", "karama"] {
       worlds.also_get(["/branches/{code}/card", "/branches/{code}/card.html"])
       worlds.also_get(["/branches/{code}/quote?cash=500", "/branches/{code}/quote?cash=500.1"])
+      worlds.also_get(["/branches/{code}/quote.html?cash=500"])
     }
   })
 }
@@ -1153,7 +1230,7 @@ fn set_up_branch(name: Str) -> Customer {
       (pricer, "POST PUT DELETE /* except /drafts/* /login /logout /password"),
       (
         agent,
-        "/* except /branches/:code/card /branches/:code/card.html /branches/:code/quote /login /logout /password /healthz",
+        "/* except /branches/:code/card /branches/:code/card.html /branches/:code/quote /branches/:code/quote.html /login /logout /password /healthz",
       ),
     ],
   }

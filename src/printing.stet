@@ -1,10 +1,12 @@
-// A rate card as a page to print for the counter. A name may run from right to left, so one that
-// shares a line goes in a <bdi>, where it can't reorder the figures beside it.
+// The pages to print: a rate card for the counter, and a slip for one customer. A name may run from
+// right to left, so one that shares a line goes in a <bdi>, where it can't reorder the figures.
 import markup
+import ./answers { Answer }
 import ./cards { Card }
 import ./examples { Example }
-import ./money { Money, Pesos, PesosPerUnit }
-import ./prices { Promotion }
+import ./money { Coin, Money, Pesos, PesosPerUnit }
+import ./prices { Promotion, Quote }
+import ./quotations { Quotation }
 import ./sheets { Offer, Sheet }
 import ./state { Branch }
 
@@ -20,9 +22,15 @@ pub fn card_page(branch: Branch, card: Card) -> Html {
     <p><bdi>{branch.name}</bdi> · <bdi>{card.prices.name}</bdi></p>
     <p class="expiry">Expires {branch.local_time(card.expires_at)}</p>
     {sections}
+    {footer(branch, coin, card.release, card.issued_at)}</html>
+    """
+}
+
+fn footer(branch: Branch, coin: Str, release: Str, issued_at: Moment) -> Html {
+  """
     <footer>The fee comes out of what you hand over. Promotions don't add up: you get the best one.
     <br>Payments are taken in multiples of {coin}. A percentage fee is rounded down to such a multiple.
-    <br>Release {card.release}, as of {branch.local_time(card.issued_at)}</footer></html>
+    <br>Release {release}, as of {branch.local_time(issued_at)}</footer>
     """
 }
 
@@ -97,9 +105,87 @@ fn promotion_line(sheet: Sheet, promotion: Promotion) -> Html {
   "<p><b><bdi>{promotion.name}</bdi>:</b> {terms.join(", ")}</p>"
 }
 
-// Every amount is a multiple of the smallest coin, so the places that this drops are zeros.
+pub fn slip_page(branch: Branch, quotation: Quotation) -> Html {
+  asked = match quotation.asked {
+    :cash(amount) => "Handing over at most {slip_cash(quotation, amount)}"
+    :pesos(amount) => "Delivering at least {pesos(amount)}"
+  }
+
+  best: Html = if quotation.best is some(name) {
+    "<p>Best for you: <b><bdi>{name}</bdi></b></p>"
+  } else {
+    ""
+  }
+
+  sections = quotation.methods.map(answer => slip_section(quotation, answer))
+  coin = slip_cash(quotation, quotation.smallest_coin)
+  """
+    <!doctype html><html lang="en"><meta charset="utf-8"><title>Quote: {branch.name}</title>
+    {style}
+    <h1>Your quote for the Philippines</h1>
+    <p><bdi>{branch.name}</bdi> · {asked}</p>
+    <p class="expiry">Expires {branch.local_time(quotation.expires_at)}</p>
+    {best}
+    {sections}
+    {footer(branch, coin, quotation.release, quotation.issued_at)}</html>
+    """
+}
+
+fn slip_section(quotation: Quotation, answer: Answer) -> Html {
+  var parts = List<Html>()
+  if remark(quotation, answer) is some(words) { parts.push("<p>{words}</p>") }
+  if (answer.quote else answer.nearest) is some(quote) {
+    parts.push(working(quotation, quote, answer.change))
+  }
+
+  "<section><h2>{answer.name}</h2>{parts}</section>"
+}
+
+// Says why there's no quote, or why it doesn't use all of the cash.
+fn remark(quotation: Quotation, answer: Answer) -> Text? {
+  limit = slip_cash(quotation, answer.max_payment)
+  if answer.at_limit == true {
+    return "This method's limit is reached: it takes at most {limit}."
+  }
+
+  reason = try answer.reason
+  if answer.nearest is none { return "No payment by this method delivers anything." }
+  match reason {
+    :too_little =>
+      "That's too little for this method. The smallest payment that delivers anything is:"
+    :out_of_reach =>
+      "This method can't deliver that much within its limit of {limit}. The nearest is:"
+  }
+}
+
+fn working(quotation: Quotation, quote: Quote, change: Money?) -> Html {
+  var lines: List<(Text, Text)> = [
+    ("Hand over", slip_cash(quotation, quote.payment)),
+    ("Fee", slip_cash(quotation, quote.fee)),
+    ("Pesos per {quotation.currency}", rate(quote.rate)),
+  ]
+
+  if quote.promotion is some(name) { lines.push(("Promotion", name)) }
+  if quote.bonus > 0 { lines.push(("Bonus", pesos(quote.bonus))) }
+  lines.push(("Arrives", pesos(quote.delivers)))
+  if change is some(left) and left > 0 { lines.push(("Your change", slip_cash(quotation, left))) }
+
+  rows = lines.map(((label, value)) => working_row(label, value))
+  "<table class='slip'>{rows}</table>"
+}
+
+fn working_row(label: Str, value: Str) -> Html { "<tr><th>{label}</th><td>{value}</td></tr>" }
+
 fn cash(sheet: Sheet, amount: Money) -> Text {
-  coin = sheet.smallest_coin
+  in_currency(sheet.currency, sheet.smallest_coin, amount)
+}
+
+fn slip_cash(quotation: Quotation, amount: Money) -> Text {
+  in_currency(quotation.currency, quotation.smallest_coin, amount)
+}
+
+// Every amount is a multiple of the smallest coin, so the places that this drops are zeros.
+fn in_currency(currency: Str, coin: Coin, amount: Money) -> Text {
   zeros = if money.is_whole(coin, 1) {
     ".000"
   } else if money.is_whole(coin, 0.01) {
@@ -108,7 +194,7 @@ fn cash(sheet: Sheet, amount: Money) -> Text {
     ""
   }
 
-  "{sheet.currency} {amount.text().with_commas().trim_suffix(zeros)}"
+  "{currency} {amount.text().with_commas().trim_suffix(zeros)}"
 }
 
 fn pesos(amount: Pesos) -> Text { "₱{amount.text().with_commas()}" }

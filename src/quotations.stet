@@ -3,6 +3,7 @@ import error
 import ./answers { Answer, Asked }
 import ./calendar
 import ./cards
+import ./money { Coin }
 import ./names
 import ./prices { Method }
 import ./state { Release, State }
@@ -19,6 +20,9 @@ pub type Quotation {
   pub readonly release: Text,
   pub readonly issued_at: Moment,
   pub readonly expires_at: Moment,
+  pub readonly currency: Text,
+  pub readonly smallest_coin: Coin,
+  pub readonly asked: Asked,
   pub readonly methods: List<Answer>,
   pub readonly best: Text?,
 }
@@ -46,5 +50,14 @@ fn from_release(id: Str, release: Release, question: Question, at: Moment) -> Qu
 
   methods = kept.map(method => Answer(asked, method, coin, at))
   best = answers.find_best(asked, methods).map(index => methods[index].name)
-  Quotation { release: id, issued_at: at, expires_at: cards.expiry(release, at), methods, best }
+  Quotation {
+    release: id,
+    issued_at: at,
+    expires_at: cards.expiry(release, at),
+    currency: table.currency,
+    smallest_coin: coin,
+    asked,
+    methods,
+    best,
+  }
 }
