@@ -48,3 +48,11 @@ pub fn branch(state: State, caller: http.SignedIn<Text>, code: Str) -> Branch {
 
   error.found(state.branches.get(code))
 }
+
+pub fn check_sees_past(caller: http.SignedIn<Text>) {
+  claim fails == (caller.role < pricing_rank)
+
+  if caller.role < pricing_rank {
+    fail error.forbidden("An agent can't ask about a past time.")
+  }
+}

@@ -15,6 +15,7 @@ import ./printing
 import ./quotations { Question, Quotation }
 import ./sheets { Sheet }
 import ./state { Branch, database }
+import ./times { Time }
 
 pub fn add_routes(edit router: http.Router<Text>) {
   router.read("GET /branches", list)
@@ -101,7 +102,7 @@ fn no_release() -> error.Error {
   error.new(404, "No release is in force at this branch.", code: "no_release")
 }
 
-data QuoteQuery { cash: Cash?, pesos: PesoAmount?, method: Text? }
+data QuoteQuery { cash: Cash?, pesos: PesoAmount?, method: Text?, at: Time? }
 QuoteQuery is http.Query { null_is_none = false }
 
 fn QuoteQuery.question(self) -> Question {
@@ -118,6 +119,7 @@ data QuoteReply is Json {
   issued_at: Moment,
   expires_at: Moment,
   expires_local: Text,
+  withdrawn_at: Moment?,
   cash: Cash?,
   pesos: PesoAmount?,
   methods: List<Answer>,
@@ -137,6 +139,7 @@ fn show_quote(
     issued_at: quotation.issued_at,
     expires_at: quotation.expires_at,
     expires_local: branch.local_time(quotation.expires_at),
+    withdrawn_at: quotation.withdrawn_at,
     cash: query.cash,
     pesos: query.pesos,
     methods: quotation.methods,
@@ -150,6 +153,9 @@ fn print_quote(
   code: BranchCode,
   query: QuoteQuery,
 ) -> Response {
+  // A customer could take a slip with past prices for an offer.
+  error.check(query.at is none, "A slip is only for the present.")
+
   (branch, quotation) = find_quotation(caller, request, code, query)
   page.html(200, printing.slip_page(branch, quotation))
 }
@@ -161,9 +167,21 @@ fn find_quotation(
   query: QuoteQuery,
 ) -> (Branch, Quotation) {
   (question, now) = (query.question(), Clock.now())
+  if query.at is some(at) {
+    access.check_sees_past(caller)
+    if at > now {
+      fail error.with_field(error.bad_request("can't be in the future"), "at")
+    }
+  }
+
   database.read(request, state => {
     branch = access.branch(state, caller, code)
-    quotation = quotations.issue(state, code, question, now) else fail no_release()
+    found = match query.at {
+      some(at) => quotations.recall(state, code, question, at)
+      none => quotations.issue(state, code, question, now)
+    }
+
+    quotation = found else fail no_release()
     (branch, quotation)
   })
 }

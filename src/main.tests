@@ -1173,6 +1173,73 @@ test "a slip prints each name as its characters, where it can't reorder a line" 
   })
 }
 
+// A time on a day of December 2027, in Dubai.
+fn december(day: Int, clock: Str) -> Text { "2027-12-{day}T{clock}:00+04:00" }
+
+// Jumps to that time, without running the server through the months in between.
+fn set_clock(text: Str) {
+  scenarios.move_clock((time.parse(text) else panic("that isn't a time")) - Clock.now())
+}
+
+fn ask_at(client: TestClient, at: Str) -> Reply {
+  ask(client, "cash=1000&at={at.percent_encode()}")
+}
+
+test "pricing staff get the quote that a branch would have given at a past time" {
+  with_server(() => {
+    set_clock(december(15, "07:00"))
+    office = open_office()
+    drafts = [sample_table, sample_table.replace(`"rate": 15.3}`, `"rate": 15.4}`)].map(
+      table => office.draft(table)
+    )
+    plan = json.object()
+      .put("revision", 1)
+      .put("branches", ["deira"])
+      .put("ends", "2028-01-01T00:00:00+04:00")
+    first_plan = plan.put("draft", drafts[0]).put("starts", december(15, "08:00"))
+    first = office.manager.post("/releases", first_plan.finish()).text_at("id")
+
+    wait_past(december(16, "10:00"))
+    withdrawn_at = office.manager.post("/releases/{first}/withdraw", "").text_at("withdrawn.at")
+    second_plan = plan.put("draft", drafts[1]).put("starts", december(16, "11:00"))
+    second = office.manager.post("/releases", second_plan.finish()).text_at("id")
+
+    wait_past(december(16, "12:00"))
+    expect set_coin(office.manager, "AED", "0.5").status() == 200
+    for id in drafts { expect office.pricer.delete("/drafts/{id}").status() == 204 }
+    kill()
+    start([])
+
+    plain = ask_at(office.pricer, december(15, "09:00"))
+    expect plain.text_at("release") == first and plain.text_at("withdrawn_at") == withdrawn_at
+    expect plain.text_at("issued_at") == "2027-12-15T05:00:00.000Z"
+    expect outline(plain, 1) == "quote 999.750 for 15021.25, change 0.250, at_limit false"
+    expect plain.text_at("expires_local") == "16 Dec 2027 00:00 (UTC+04:00)"
+
+    pasko = ask_at(office.pricer, december(16, "09:00"))
+    expect pasko.text_at("release") == first
+    expect outline(pasko, 1) == "quote 1000.000 for 15300.00, change 0.000, at_limit false"
+    expect pasko.text_at("methods.1.quote.promotion") == "Pasko"
+    expect pasko.text_at("expires_local") == "26 Dec 2027 00:00 (UTC+04:00)"
+
+    for at in [december(15, "07:59"), withdrawn_at, december(16, "10:30")] {
+      refusal = ask_at(office.pricer, at)
+      expect refusal.status() == 404 and refusal.text_at("error") == "no_release"
+    }
+
+    later = ask_at(office.pricer, december(16, "11:00"))
+    expect later.text_at("release") == second and not later.contains("withdrawn_at")
+    expect later.json_at("methods.0.quote.delivers") == "15192.00"
+
+    expect ask_at(office.pricer, december(16, "13:00")).status() == 400
+    expect ask_at(office.pricer, "").status() == 400
+    expect ask_at(office.agent, december(15, "09:00")).status() == 403
+    expect office.pricer.get("/branches/deira/quote.html?cash=1000&at=2027-12-15T05:00:00Z")
+        .status()
+      == 400
+  })
+}
+
 test "an agent can't tell that there's a draft, another branch or another branch's release" {
   set_time_limit(5m)
   secret = each("draft", "branch", "release")

@@ -3,6 +3,7 @@ import error
 import ./answers { Answer, Asked }
 import ./calendar
 import ./cards
+import ./history
 import ./money { Coin }
 import ./names
 import ./prices { Method }
@@ -20,6 +21,7 @@ pub type Quotation {
   pub readonly release: Text,
   pub readonly issued_at: Moment,
   pub readonly expires_at: Moment,
+  pub readonly withdrawn_at: Moment?,
   pub readonly currency: Text,
   pub readonly smallest_coin: Coin,
   pub readonly asked: Asked,
@@ -31,6 +33,12 @@ pub type Quotation {
 pub fn issue(state: State, code: Str, question: Question, now: Moment) -> Quotation? {
   (id, release) = try cards.release_in_force(state, code, now)
   from_release(id, release, question, now)
+}
+
+// Returns what the branch would have quoted at a past moment, or none if it had no release then.
+pub fn recall(state: State, code: Str, question: Question, at: Moment) -> Quotation? {
+  (id, release) = try history.release_at(state, code, at)
+  from_release(id, release, question, at)
 }
 
 fn from_release(id: Str, release: Release, question: Question, at: Moment) -> Quotation {
@@ -54,6 +62,7 @@ fn from_release(id: Str, release: Release, question: Question, at: Moment) -> Qu
     release: id,
     issued_at: at,
     expires_at: cards.expiry(release, at),
+    withdrawn_at: release.withdrawn?.at,
     currency: table.currency,
     smallest_coin: coin,
     asked,

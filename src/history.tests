@@ -1,0 +1,56 @@
+import ./model { hour }
+import ./prices { Band, Method, PriceTable }
+import ./state { Branch, Signature }
+import ./steps
+
+fn signed_at(n: Int) -> Signature { Signature { by: "mara", at: hour(n) } }
+
+fn schedule(edit state: State, id: Str, starts: Int, ends: Int) {
+  bank = Method { name: "Bank", max_payment: 100, bands: [Band { from: 10, fee: 1, rate: 15 }] }
+  table = PriceTable { name: "Test", currency: "AED", smallest_coin: 1, methods: [bank] }
+  :sound(prices) = steps.judge(table) else panic("one band has no steps")
+
+  state.branches.put("deira", Branch { name: "Deira", currency: "AED", time_zone: "Asia/Dubai" })
+  calendar.publish(edit state, id, Release {
+    draft: "d",
+    revision: 1,
+    prices,
+    branches: ["deira"],
+    starts: hour(starts),
+    ends: hour(ends),
+    scheduled: signed_at(0),
+  })
+}
+
+fn id_at(state: State, at: Moment) -> Text { release_at(state, "deira", at)?.0 else "none" }
+
+test "a release counts from its start until the very microsecond that it ends or is withdrawn" {
+  var state = State {}
+  schedule(edit state, "a", 1, 9)
+  schedule(edit state, "b", 9, 12)
+  _ = calendar.withdraw(edit state, "a", signed_at(3))
+  _ = calendar.withdraw(edit state, "b", signed_at(4))  // It never starts.
+  schedule(edit state, "c", 5, 10)
+
+  changes = [(1, "none", "a"), (3, "a", "none"), (5, "none", "c"), (9, "c", "c"), (10, "c", "none")]
+  for (n, just_before, from_then) in changes {
+    expect id_at(state, hour(n) - 1us) == just_before
+    expect id_at(state, hour(n)) == from_then
+    expect release_at(state, "satwa", hour(n)) is none
+  }
+}
+
+test "a release is found after an earlier version cleared its edition" {
+  var state = State {}
+  schedule(edit state, "a", 1, 2)
+  state.editions.remove(("deira", hour(2)))
+  expect id_at(state, hour(1)) == "a"
+}
+
+test "a release that's scheduled with the clock set back doesn't replace the one that was offered" {
+  var state = State {}
+  schedule(edit state, "a", 1, 9)
+  _ = calendar.withdraw(edit state, "a", signed_at(5))
+  schedule(edit state, "b", 3, 7)
+  expect id_at(state, hour(4)) == "a" and id_at(state, hour(5)) == "b"
+}
