@@ -586,7 +586,14 @@ fn Booking.holds(self, code: Text, day: Int) -> Bool {
   not @is_withdrawn and @codes.has(code) and @starts <= day < @ends
 }
 
-// Makes the same changes to the server and to a plain list, and compares every branch's card.
+// Returns the parts of a quote that nothing may change later, or the code of its refusal.
+fn offer_in(reply: Reply) -> Text {
+  if reply.status() != 200 { return reply.text_at("error") }
+  ["release", "expires_at", "methods", "best"].map(field => reply.json_at(field)).join(" ")
+}
+
+// Makes the same changes to the server and to a plain list, and compares every branch's card and
+// quote. At the end, it asks for each of those quotes again, as of its own time.
 fn check_against_list(actions: [Action]) {
   admin = log_in("root")
   all_codes: List<Text> = ["deira", "satwa"]
@@ -596,6 +603,7 @@ fn check_against_list(actions: [Action]) {
   var draft = admin.post("/drafts", sample_table).text_at("id")
 
   var bookings = List<Booking>(), today = 1
+  var quoted = List<(Text, Text)>()
   for action in actions {
     match action {
       :release(reach, delay, more_days, clock) => {
@@ -640,17 +648,29 @@ fn check_against_list(actions: [Action]) {
       }
     }
 
+    // Each quote has an instant of its own, in which no change is being saved.
+    wait(1s)
     for code in all_codes {
       card = admin.get("/branches/{code}/card")
+      path = "/branches/{code}/quote?pesos=10000"
+      quote = admin.get(path)
+      quoted.push(("{path}&at={Clock.now()}", offer_in(quote)))
       if bookings.first_where(it => it.holds(code, today)) is some(current) {
         expect card.text_at("release") == current.id and card.text_at("branch.code") == code
         expect card.text_at("expires_at") == midnight(current.ends)
         expect card.json_at("prices.smallest_coin") == current.coin
+        expect quote.text_at("release") == current.id
+        expect quote.text_at("expires_at") == card.text_at("expires_at")
+        expect quote.json_at("methods.1.quote") == card.json_at("prices.methods.1.examples.2.quote")
       } else {
-        expect card.text_at("error") == "no_release"
+        expect card.text_at("error") == "no_release" and quote.text_at("error") == "no_release"
       }
     }
+
+    wait(1s)
   }
+
+  for (path, offer) in quoted { expect offer_in(admin.get(path)) == offer }
 }
 
 test "the branches' cards agree with a plain list of releases" (actions: Actions) {
@@ -1237,6 +1257,55 @@ test "pricing staff get the quote that a branch would have given at a past time"
     expect office.pricer.get("/branches/deira/quote.html?cash=1000&at=2027-12-15T05:00:00Z")
         .status()
       == 400
+  })
+}
+
+// The last build without quotes saved this store. It had the sample table in force at Deira from
+// 16:25:05.061 UTC on 8 January 2027, and withdrew it two seconds later.
+const unquoted_header: [u8] = embed "../test/before_quotes/state.0"
+const unquoted_journal: [u8] = embed "../test/before_quotes/state.1"
+
+test "a release that was withdrawn before there were quotes is found for a past time" {
+  settings = ["ADMIN_NAME=lea", "ADMIN_PASSWORD=lea password"]
+  files = [("data/state.0", unquoted_header), ("data/state.1", unquoted_journal)]
+  scenarios.run(main, settings: settings, files: files, () => {
+    admin = log_in("lea")
+    for second in ["05.061", "07.063"] {
+      reply = ask_at(admin, "2027-01-08T16:25:{second}Z")
+      expect reply.text_at("release") == admin.get("/releases").text_at("items.0.id")
+      expect reply.text_at("withdrawn_at") == "2027-01-08T16:25:07.064Z"
+      expect outline(reply, 1) == "quote 999.750 for 15021.25, change 0.250, at_limit false"
+    }
+
+    for second in ["05.060", "07.064"] {
+      expect ask_at(admin, "2027-01-08T16:25:{second}Z").text_at("error") == "no_release"
+    }
+  })
+}
+
+test "quotes that are asked for while a release is replaced are wholly old or wholly new" {
+  with_server(() => {
+    office = office_with(march)
+    old_quote = ask(office.agent, "cash=1000")
+    (old_id, draft) = (old_quote.text_at("release"), office.draft(april))
+    wait(1s)
+
+    replies = simulate(only: [], () => tasks.map_index(4, i => {
+      if i == 1 { return ask_at(office.pricer, old_quote.text_at("issued_at")) }
+      if i > 1 { return ask(office.agent, "cash=1000") }
+      expect office.manager.post("/releases/{old_id}/withdraw", "").status() == 200
+      expect schedule(office.manager, draft, none, 2).status() == 201
+      ask(office.agent, "cash=1000")
+    }))
+
+    new_quote = replies[0]
+    expect new_quote.json_at("methods") != old_quote.json_at("methods")
+    expect replies[1].text_at("release") == old_id
+    for reply in replies[1..] {
+      if reply.status() == 404 { continue }  // It came between the two releases.
+      whole = if reply.text_at("release") == old_id { old_quote } else { new_quote }
+      expect offer_in(reply) == offer_in(whole)
+    }
   })
 }
 

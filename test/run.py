@@ -46,7 +46,7 @@ def call(token, method, path, body=None, status=200):
     if method != "PUT":
         print(f"{method} {path}: {time.monotonic() - began:.2f} s, {len(text)} bytes")
     assert got == status, (method, path, got, text[:500])
-    return text if path.endswith(".html") else json.loads(text, parse_float=Decimal)
+    return text if ".html" in path else json.loads(text, parse_float=Decimal)
 
 
 def largest_table(fee_rise):
@@ -77,6 +77,7 @@ def largest_table(fee_rise):
 def main():
     codes = [str(i).ljust(64, "b") for i in range(5_000)]
     card_path = f"/branches/{codes[-1]}/card"
+    quote_path = f"/branches/{codes[-1]}/quote"
 
     with running_server():
         token = call(None, "POST", "/login", ADMIN)["token"]
@@ -96,6 +97,13 @@ def main():
         page = call(token, "GET", card_path + ".html")
         assert b"KWD 526,315.790" in page and b"in multiples of KWD 0.001." in page
 
+        quote = call(token, "GET", quote_path + "?cash=1000000000")
+        assert [answer["quote"]["delivers"] for answer in quote["methods"]] == [10**13] * 20
+        answer = call(token, "GET", quote_path + "?pesos=1000000000&method=19" + "M" * 198)
+        assert answer["methods"][0]["quote"] == prices["methods"][19]["examples"][0]["quote"]
+        slip = call(token, "GET", quote_path + ".html?cash=1000000000")
+        assert slip.decode().count("₱10,000,000,000,000.00") == 20
+
     # The first server was killed, so this shows what reached the disk.
     with running_server() as server:
         assert call(token, "GET", card_path)["prices"] == prices
@@ -103,6 +111,8 @@ def main():
         assert len(call(token, "GET", "/releases")["items"]) == 1
         call(token, "POST", f"/releases/{release}/withdraw")
         call(token, "GET", card_path, status=404)
+        past = call(token, "GET", f"{quote_path}?cash=1000000000&at={quote['issued_at']}")
+        assert past.pop("withdrawn_at") and past == quote
         server.terminate()
         assert server.wait(10) == 0, "the server didn't stop cleanly"
 
