@@ -61,6 +61,18 @@ pub fn issue(state: State, code: Str, now: Moment) -> Card? {
 
 // Returns the release that the branch's cards and quotes come from now, with its id.
 pub fn release_in_force(state: State, code: Str, now: Moment) -> (Text, Release)? {
+  claim if result is some((id, release)) {
+    state.releases.row(id) == release
+      and release.withdrawn is none
+      and release.starts <= now < release.ends
+  }
+
+  claim if calendar.is_valid(state) {
+    every id: Text {
+      calendar.is_in_force(state, id, code, now) == (result?.0 == id)
+    }
+  }
+
   (_, edition) = try calendar.next_edition(state.editions, code, now)
 
   // Neither panic below is reached with data that the routes saved.

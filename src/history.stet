@@ -35,3 +35,44 @@ pub fn release_at(state: State, code: Str, at: Moment) -> (Text, Release)? {
 
   none
 }
+
+// Says that a change made at `now` leaves each branch the same releases at every earlier moment,
+// with the same prices. `State.rules` has every change meet this.
+pub spec fn keeps_past(before: State, after: State, now: Moment) -> Bool {
+  every id: Text, code: Text, at: Moment {
+    if at < now {
+      was_offered(before, id, code, at) == was_offered(after, id, code, at)
+        and if before.releases.row(id) is some(was) {
+          after.releases.row(id) is some(it) and it.prices == was.prices and it.ends == was.ends
+        } else {
+          true
+        }
+    }
+  }
+}
+
+// The promise to whoever settles a dispute: a later change doesn't alter what they find.
+pub proof fn past_is_fixed(before: State, after: State, now: Moment, code: Text, at: Moment) {
+  require keeps_past(before, after, now), at < now
+
+  claim match (release_at(before, code, at), release_at(after, code, at)) {
+    (some((old_id, was)), some((id, it))) =>
+      id == old_id and it.prices == was.prices and it.ends == was.ends
+    (none, none) => true
+    else => false
+  }
+}
+
+// What's found for the present is the release in force, which is the card's, unless the clock shows
+// a time before some withdrawal. By `past_is_fixed`, it's found for that moment from then on.
+pub proof fn starts_as_card(state: State, code: Text, now: Moment) {
+  require every id: Text {
+    if state.releases.row(id)?.withdrawn is some(signature) { signature.at <= now }
+  }
+
+  claim if release_at(state, code, now) is some((id, _)) {
+    calendar.is_in_force(state, id, code, now)
+  } else {
+    every id: Text { not calendar.is_in_force(state, id, code, now) }
+  }
+}

@@ -5,6 +5,7 @@ import server/saved_state { Tx }
 import server/store
 import ./access { Role }
 import ./calendar
+import ./history
 import ./money { Coin }
 import ./names { BranchCode, Currency, Name }
 import ./steps { SoundTable }
@@ -188,6 +189,14 @@ pub State is saved_state.Stored {
     kept_is_ahead = tx.keeps_rule("a release doesn't start before it's scheduled", is_ahead)
     proved require kept_is_ahead
 
+    is_current = releases.all_changes(before.releases, (_, was, now) => {
+      signature = now?.withdrawn else return true
+      was?.withdrawn is not none or signature.at == tx.now
+    })
+
+    kept_is_current = tx.keeps_rule("a withdrawal is dated when it's made", is_current)
+    proved require kept_is_current
+
     is_fixed = releases.all_changes(before.releases, (_, was, now) => {
       earlier = was else return true
       now is some(later)
@@ -245,6 +254,9 @@ pub State is saved_state.Stored {
     // This proves what the two guards on editions test, and that it stays true of every row.
     if not tx.skips_proof {
       proved require if calendar.is_valid(before) { calendar.is_valid(after) }
+
+      // And this, that no change alters a quote for an earlier time.
+      proved require history.keeps_past(before, after, tx.now)
     }
   }
 }

@@ -201,6 +201,14 @@ test "a release doesn't start before it's scheduled" {
     == "a release doesn't start before it's scheduled"
 }
 
+test "a withdrawal is dated when it's made" {
+  misdated = Signature { ..signature, at: hour(0) + each(-1us, 1us) }
+  expect broken_rule(:manager, state => {
+    withdraw(edit state)
+    _ = state.releases.update("r", it => { it.withdrawn = misdated })
+  }) == "a withdrawal is dated when it's made"
+}
+
 test "a release only changes by being withdrawn" {
   rule = "a release only changes by being withdrawn"
   april = sample_prices("April")
