@@ -25,15 +25,19 @@ pub fn release_at(state: State, code: Str, at: Moment) -> (Text, Release)? {
     if was_offered(state, other, code, at) { result is some((id, _)) and id <= other }
   }
 
+  // `read` saves copying each release, which may list thousands of branches.
   for row in state.releases.all() {
-    release = row.value()
-    until = min(release.ends, release.withdrawn?.at else release.ends)
-    if release.starts <= at < until and release.branches.any(listed => listed == code) {
-      return (row.key(), release)
+    if state.releases.read(row.key(), release => covers(release, code, at)) == true {
+      return (row.key(), row.value())
     }
   }
 
   none
+}
+
+fn covers(release: Release, code: Str, at: Moment) -> Bool {
+  until = min(release.ends, release.withdrawn?.at else release.ends)
+  release.starts <= at < until and release.branches.any(listed => listed == code)
 }
 
 // Says that a change made at `now` leaves each branch the same releases at every earlier moment,
