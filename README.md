@@ -2,7 +2,8 @@
 
 An HTTP service for pricing remittances to the Philippines. Pricing staff draft a table, and it's
 refused if paying more can deliver less. A manager schedules it for some branches. Each branch's
-agents then fetch a rate card, with worked examples and an expiry time.
+agents then fetch a rate card, with worked examples and an expiry time, and quote a customer's own
+amount.
 
 ## Running it
 
@@ -21,6 +22,7 @@ That adds the first admin, listens on `HOST`:`PORT` (127.0.0.1:8080), and keeps 
     DRAFT=$(api /drafts --json @sample-table.json | field id)
     api /releases --json '{"draft": "'$DRAFT'", "revision": 1, "branches": ["deira"], "ends": "2030-01-01T00:00:00Z"}'
     api /branches/deira/card
+    api '/branches/deira/quote?cash=500'
 
 Raise one fee, and the table gets a 422, since AED 999.75 would deliver ₱15,068 and AED 1,000 only
 ₱15,017:
@@ -62,6 +64,48 @@ that much, and exactly what arrives. An amount that no payment delivers is liste
 The card expires when its release ends or one of the table's promotions starts or ends, whichever
 comes first.
 
+## Quotes
+
+`GET /branches/:code/quote` takes exactly one of these:
+- `pesos`: each method quotes the smallest payment that delivers at least that much.
+- `cash`, which is the most that the customer will hand over, in multiples of the release's coin.
+  Each method quotes the smallest payment that delivers the most that this can.
+
+The reply has the card's `branch`, `release`, `issued_at`, `expires_at` and `expires_local`, the
+amount that was asked, and the `methods` in the table's order. Each has its `name`, and one of:
+
+| Fields | When |
+|-|-|
+| `quote` | Pesos were asked for, and a payment delivers them |
+| `quote`, `change`, `at_limit` | Cash delivers something. `at_limit` says that it's above `max_payment` |
+| `reason`: `out_of_reach`, `nearest` | No payment delivers the pesos. `nearest` is the smallest that delivers the method's most |
+| `reason`: `too_little`, `nearest` | The cash delivers nothing. `nearest` is the smallest payment that delivers anything |
+
+A method that never delivers anything has no `nearest`. `best` names a method with a `quote`, if
+there is one. For cash the most pesos wins and then the smaller payment, for pesos the smallest
+payment and then the more pesos, and a tie goes to the first. `method=NAME` keeps only the methods
+whose names read like that, and gets 404 `no_method` if none does.
+
+### A past time
+
+Pricing staff and above may add `at=TIME` (write an offset's `+` as `%2B`), and get the quote that
+the branch would have given then. A release counts from its start until just before it ended or was
+withdrawn, and if it has been withdrawn since, the reply adds `withdrawn_at`. The search goes through
+the releases in turn, and takes up to 0.2 s with 50,000 of them.
+
+A past quote agrees with the card of that moment, and nothing that's done later changes its prices,
+within two limits:
+- **A clock that's set back.** Changes are dated by the server's clock, so the stretch that it
+  repeats is open to change again. A withdrawal then takes away the quotes after its own time, and a
+  new release can fill a gap. If two releases count at once, the one that was scheduled first is
+  given, though the branch has offered the other since. The same goes for a fast clock that's put
+  right: a release that it withdrew counts until the time that it showed. Times before the earliest
+  that the clock goes back to aren't affected.
+- **The instant in which a change is saved.** A change is dated to the millisecond as it's made, but
+  only seen once it's on disk, usually a few milliseconds later. In between, a branch still quotes a
+  release that the record will show as withdrawn, or has no quote from one that it will show as
+  started. So the answer for an `at` in that instant can change once, when the save ends.
+
 ## Routes
 
 Each role may also do what those above it in this table may.
@@ -72,12 +116,15 @@ Each role may also do what those above it in this table may.
 | | `GET /healthz` | |
 | `agent` | `GET /branches/:code/card` | An agent may only fetch their own branch's |
 | | `GET /branches/:code/card.html` | The same, as a page to print |
+| | `GET /branches/:code/quote` | `cash` or `pesos`, and perhaps `method`. For whoever may fetch the card |
+| | `GET /branches/:code/quote.html` | The same, as a slip to print. It never takes `at` |
 | | `POST /password` | `password`, `new_password` |
 | | `POST /logout` | |
 | `pricing` | `POST /drafts` | A table. A 422 lists its backward `steps`, and saves nothing |
 | | `PUT /drafts/:id?revision=N` | The same. N is the revision that you last saw |
 | | `GET /drafts/:id/preview?at=TIME` | Its examples now, or at that time |
 | | `GET /drafts`, `GET /drafts/:id`, `DELETE /drafts/:id` | |
+| | `GET /branches/:code/quote?at=TIME` | The quote at a past time |
 | | `GET /currencies` | Each `code` and its `smallest_coin`, in order of code |
 | | `GET /branches`, `GET /releases`, `GET /releases/:id` | |
 | `manager` | `PUT /branches/:code` | `name`, `currency`, `time_zone` |
@@ -110,6 +157,15 @@ an `Idempotency-Key` header.
   when the release ends, or one of its promotions starts or ends.
 - A card's release is in force, lists the branch and is in its currency. While there's such a
   release, the branch has its card.
+- No payment within the cash delivers more than is quoted by that method, and no smaller payment
+  delivers as much. A quote for pesos is the smallest payment that delivers them. Each method's
+  working, `change`, `at_limit`, `reason` and `nearest` are as described above, and so is `best`.
+  A payment that delivers nothing is never quoted.
+- All of a quote comes from the one release that it names. For the present, that's the card's
+  release, with the card's expiry.
+- A past quote's release lists the branch and counted at that time, and one is found whenever any
+  did. For the present moment that search finds the card's release, unless the clock shows a time
+  before some withdrawal.
 
 **Proved** of every change to the data, by any route:
 - Only a manager or an admin schedules or withdraws a release, or changes a branch. An agent never
@@ -122,12 +178,15 @@ an `Idempotency-Key` header.
 - Only a manager or an admin sets a coin, and that changes no release, so no card's prices either.
 - A release reaches just the branches that it lists, and no branch has two at once. It leaves them
   only by being withdrawn, and then leaves them all. None of that depends on the clock being right.
+- A withdrawal is dated when it's made. No change alters which release is found for a time before
+  the change's own, or that release's table or end.
 
 **Proved** of the checks that the routes call:
 - A release is only refused a branch that doesn't exist, takes another currency or has another
   release during that time. A withdrawal is only refused if the release doesn't exist or is over.
 - A table is only refused for its coin if its currency has another, or for a release, has none.
-- An agent may see their own branch, and no other.
+- An agent may see their own branch, and no other. Only an agent is refused a past time for their
+  role.
 - The withdrawal route always asks the store to let it through when full. Whether the store then
   does is only tested.
 
@@ -135,29 +194,32 @@ an `Idempotency-Key` header.
 - The proofs about a branch's releases start from an empty store, and follow each change. They don't
   cover a store that an earlier version saved, which isn't checked at startup. Those versions took
   ended releases off their branches, so such a release has no card if the clock goes back to it.
+  A past quote still finds it.
 - "Every payment" means every multiple of the table's coin. A release that was scheduled before its
   currency's coin was set or changed keeps its own, and isn't checked for payments in between.
 - They take the library's word for who the caller is, and for how rows are stored.
 - They cover the values that are worked out and saved. That a route passes on the branch, times,
-  coin and revision that it was sent, and replies with what was worked out, is only tested. So is
-  that a valid request gets past every check.
+  amount, coin and revision that it was sent, and replies with what was worked out, is only tested.
+  So is that a valid request gets past every check.
 
 **Checked as it runs,** and tested:
 - At every change: that no new table has two methods whose names read alike, and that each new time
   can be written in RFC 3339. The proved rules about changes are checked there too.
-- For every card: that its release hasn't ended or been withdrawn.
+- For every card, and every quote for the present: that its release hasn't ended or been withdrawn.
 
 **Only tested:**
 - Who may call each route, and that no reply tells an agent of a draft, another branch or another
   branch's release.
 - That any account can be closed, and that an admin is always left.
 - That a deleted draft never comes back under a revision that a manager saw.
-- Which method names read alike, that a refusal lists all of a table's steps, and which promotion is
-  named when several deliver the same.
-- Reading and writing JSON, the printed page and local times.
+- Which method names read alike, and so which ones `method` keeps. That a refusal lists all of a
+  table's steps, and which promotion is named when several deliver the same.
+- Reading and writing JSON, the printed pages and local times.
 - What happens in races, crashes and disk failures. Generated schedules, withdrawals, changes of
-  coin, days, fast clocks and power cuts are compared with a plain list of releases.
-- That a store from before currencies had coins opens, and serves the same prices.
+  coin, days, fast clocks and power cuts are compared with a plain list of releases. Each quote along
+  the way is asked for again at the end, as of its own time.
+- That a store from before currencies had coins opens, and serves the same prices, and that a
+  release which was withdrawn before there were quotes is found for a past time.
 - The largest table and release that the server allows, which test/run.py sends to the built one.
 - That a manager can withdraw a release when memory is full: test/full_store.py, and for the largest
   release slow/full_store_largest.py, which the gate doesn't run. **A full disk is untried.** The
