@@ -1,8 +1,15 @@
 # Notes
 
 ## Open questions
-- **Do a cash quote's `change` and `at_limit` go beside `quote`, or inside it?** Here beside it, so
-  that every `quote` and `nearest` has just the form of an example's.
+- **Should an extension be refused if it would run into another release?** The ticket lists no such
+  refusal, but rule 8 needs one. Here it gets 409 `overlap`, and no branch gets the new end.
+- **Can a release that has already ended be extended?** Here it gets 409 `already_over`, since it
+  would fill in quotes for a time when the branch had no card, against rules 13 and 14.
+- **Which expiry does a quote for a time before an extension have?** Here the one that the card had
+  then, by rule 13, and not the new end.
+- **Can a release be extended once its currency has another coin?** Here it can, since rule 10 is
+  about scheduling, and a scheduled release runs on with its own coin. But a second release of the
+  same table would get `wrong_coin`, and payments between its coins stay unchecked for longer.
 
 ## Rules that must always hold
 1. I never pay more and have less arrive by the same method, whichever promotions are running.
@@ -24,6 +31,8 @@
 13. My quote comes from one release, and agrees with my branch's card for that moment.
 14. Nothing that's done later changes the prices quoted for a past time. README.md gives the limits
     of this and of rule 13, for a clock that's set back and the instant in which a change is saved.
+15. Only a manager or an admin puts off a release's end, and that never changes its table.
+16. A release's new end reaches all of its branches, or nothing changes.
 
 ## Other rules
 - A band is chosen by the whole payment that's handed over, and the fee comes out of that.
@@ -52,10 +61,13 @@
   be released until it's revised. A release that breaks it runs on until it ends or is withdrawn.
 - A release has 1 to 5,000 branches, which all take its table's currency. It can't start in the past
   or overlap another at the same branch. To replace one early, withdraw it first.
+- A release's end can be put off any number of times, even before it starts, and whatever has become
+  of its draft. It can't be brought forward, but an extended release can still be withdrawn.
 - A manager may withdraw a release before its cards expire. Nobody tells the agents who have already
   fetched a card, so the manager has to.
 - A withdrawal covers all of a release's branches, and is final. A branch with no release in force
   has no card, and never falls back on an older one.
+- A cash quote's `change` and `at_limit` go beside `quote`, and not inside it.
 - A quote's `cash`, `pesos` or `at` that's sent blank gets 400, and a blank `method` doesn't mean
   all of them.
 - A quote for a past time has the branch's name and time zone as they are today.
