@@ -119,10 +119,13 @@ spec fn clashes(state: State, code: Str, release: Release) -> Bool {
 }
 
 spec fn has_room(state: State, code: Str, release: Release) -> Bool {
-  takes_currency(state, code, release) and every ends: Moment {
-    if state.editions.row((code, ends)) is some(other) {
-      ends <= release.starts or release.ends <= other.starts
-    }
+  takes_currency(state, code, release)
+    and is_free(state.editions, code, release.starts, release.ends)
+}
+
+spec fn is_free(editions: Editions, code: Str, from: Moment, until: Moment) -> Bool {
+  every ends: Moment {
+    if editions.row((code, ends)) is some(other) { ends <= from or until <= other.starts }
   }
 }
 
@@ -134,19 +137,25 @@ fn check_branch(state: State, code: Str, release: Release) {
     fail error.conflict("That branch takes another currency.", code: "wrong_currency")
   }
 
-  // Taking over from another release would break the expiry time on cards that are already out.
-  next = next_edition(state.editions, code, release.starts)
+  check_free(state.editions, code, release.starts, release.ends)
+}
+
+// Taking over from another release would break the expiry time on cards that are already out.
+fn check_free(editions: Editions, code: Str, from: Moment, until: Moment) {
+  claim if never_overlap(editions) { succeeds == is_free(editions, code, from, until) }
+
+  next = next_edition(editions, code, from)
 
   // Each later edition starts after this one has ended, so only this one has to be tested.
-  prove if never_overlap(state.editions) and next is some((ends, _)) {
+  prove if never_overlap(editions) and next is some((ends, _)) {
     every later_end: Moment {
-      if ends < later_end and state.editions.row((code, later_end)) is some(later) {
+      if ends < later_end and editions.row((code, later_end)) is some(later) {
         ends <= later.starts
       }
     }
   }
 
-  if next is some((_, other)) and other.starts < release.ends {
+  if next is some((_, other)) and other.starts < until {
     fail error.conflict("That branch has another release during that time.", code: "overlap")
   }
 }
@@ -177,6 +186,29 @@ fn add_editions(edit editions: Editions, id: Str, release: Release) {
   }
 }
 
+// Puts off a release's end at all of its branches, and returns it as it now is.
+pub fn extend(edit state: State, id: Str, ends: Moment, signature: Signature) -> Release {
+  // One that has ended would come to count for a time when its branches had no card.
+  was = find_unfinished(state, id, signature.at)
+  if ends <= was.ends {
+    fail error.with_field(error.bad_request("must be later than the release's present end"), "ends")
+  }
+
+  for index, code in was.branches {
+    // In data from a version that cleared ended editions, it may have lost the time that it had.
+    has_place = state.editions.get((code, was.ends))?.release == id
+    check_free(state.editions, code, if has_place { was.ends } else { was.starts }, ends) catch e {
+      fail error.with_field(e, "branches[{index}]")
+    }
+  }
+
+  release = Release { ..was, ends, extended: signature }
+  remove_editions(edit state.editions, id, was)
+  add_editions(edit state.editions, id, release)
+  state.releases.put(id, release)
+  release
+}
+
 // Takes a release off all of its branches' calendars, and returns it as it now is.
 pub fn withdraw(edit state: State, id: Str, signature: Signature) -> Release {
   claim if is_valid(old state) { is_valid(state) }
@@ -188,14 +220,19 @@ pub fn withdraw(edit state: State, id: Str, signature: Signature) -> Release {
     result.withdrawn == signature and state.releases.row(id) == result
   }
 
-  var release = error.found(state.releases.get(id))
-  if release.withdrawn is not none or release.ends <= signature.at {
-    fail error.conflict("The release is already over.", code: "already_over")
-  }
-
+  var release = find_unfinished(state, id, signature.at)
   release.withdrawn = signature
   remove_editions(edit state.editions, id, release)
   state.releases.put(id, release)
+  release
+}
+
+fn find_unfinished(state: State, id: Str, now: Moment) -> Release {
+  release = error.found(state.releases.get(id))
+  if release.withdrawn is not none or release.ends <= now {
+    fail error.conflict("The release is already over.", code: "already_over")
+  }
+
   release
 }
 

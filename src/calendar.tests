@@ -40,6 +40,27 @@ test "a withdrawal spares a release that took its place after an earlier version
   expect ids_on(state) == ["c", "b"]
 }
 
+test "an extension needs all of its time to be free, if an earlier version cleared its edition" {
+  var state = empty_calendar()
+  publish(edit state, "a", release_of(0, 5, 0))
+  state.editions.remove(("deira", hour(5)))
+  publish(edit state, "b", release_of(1, each(4, 5), 1))
+  expect extend(edit state, "a", hour(9), signed_at(2)) fails error.Error { status: 409, .. }
+
+  _ = withdraw(edit state, "b", signed_at(2))
+  expect extend(edit state, "a", hour(9), signed_at(2)).ends == hour(9)
+  expect ids_on(state) == ["a"]
+}
+
+test "a release can be extended until the very microsecond that it ends" {
+  var state = empty_calendar()
+  publish(edit state, "a", release_of(0, 5, 0))
+  expect extend(edit state, "a", hour(9), signed_at(5)) fails error.Error { status: 409, .. }
+
+  just_before = Signature { by: "mara", at: hour(5) - 1us }
+  expect extend(edit state, "a", hour(5) + 1us, just_before).extended == just_before
+}
+
 // A change gets about a second, and a release may have 5,000 branches.
 test "scheduling changes one row for a branch, however many of its releases have ended" {
   var state = empty_calendar()

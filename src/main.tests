@@ -1309,6 +1309,206 @@ test "quotes that are asked for while a release is replaced are wholly old or wh
   })
 }
 
+// A time in 2027 in Dubai, from its month, day and clock, such as "03-08 00:00".
+fn dubai(when: Str) -> Text { "2027-{when.replace(" ", "T")}:00+04:00" }
+
+fn extend(client: TestClient, id: Str, ends: Str) -> Reply {
+  client.post("/releases/{id}/extend", json.object().put("ends", ends).finish())
+}
+
+fn release_between(office: Office, starts: Str, ends: Str, codes: List<Text>) -> Reply {
+  plan = json.object().put("draft", office.draft(sample_table)).put("revision", 1)
+  times = plan.put("starts", dubai(starts)).put("ends", dubai(ends))
+  office.manager.post("/releases", times.put("branches", codes).finish())
+}
+
+// Opens the office on 28 February, and releases the sample table to both branches from 1 March.
+fn office_in_march(ends: Str = "03-08 00:00") -> (Office, Text) {
+  set_clock(dubai("02-28 12:00"))
+  office = open_office()
+  (office, release_between(office, "03-01 08:00", ends, ["deira", "satwa"]).text_at("id"))
+}
+
+// Returns when both branches' cards expire, or the code of their refusal.
+fn Office.expiry(self) -> Text {
+  expiries = ["deira", "satwa"].map(code => {
+    card = @pricer.get("/branches/{code}/card")
+    card.text_at(if card.status() == 200 { "expires_local" } else { "error" })
+  })
+
+  expect expiries[0] == expiries[1]
+  expiries[0]
+}
+
+test "a manager puts off a release's end, and its cards, quotes and slips run until the new one" {
+  with_server(() => {
+    (office, id) = office_in_march()
+    wait_past(dubai("03-07 10:00"))
+    expect office.expiry() == "8 Mar 2027 00:00 (UTC+04:00)"
+    before = office.pricer.get("/releases/{id}")
+    expect not before.contains("extended")
+      and not office.pricer.get("/releases").contains("extended")
+    prices = office.agent.get("/branches/deira/card").json_at("prices")
+
+    reply = extend(office.manager, id, "2027-03-10T00:00:00+04:00")
+    expect reply.status() == 200 and reply.text_at("ends") == "2027-03-09T20:00:00.000Z"
+    for field in ["id", "starts", "scheduled"] {
+      expect reply.json_at(field) == before.json_at(field)
+    }
+
+    expect reply.text_at("extended.by") == "mara"
+    expect reply.text_at("extended.at").starts_with("2027-03-07T06:00:0")
+
+    new_end = "10 Mar 2027 00:00 (UTC+04:00)"
+    expect office.expiry() == new_end
+    for code in ["deira", "satwa"] {
+      card = office.pricer.get("/branches/{code}/card")
+      expect card.text_at("release") == id and card.json_at("prices") == prices
+    }
+
+    expect office.pricer.get("/releases").json_at("items") == "[{reply.body}]"
+    shown = office.pricer.get("/releases/{id}")
+    for field in ["ends", "extended"] { expect shown.json_at(field) == reply.json_at(field) }
+    for field in ["branches", "table"] { expect shown.json_at(field) == before.json_at(field) }
+
+    for when in ["03-08 00:00", "03-09 23:59"] {
+      wait_past(dubai(when))
+      quote = ask(office.agent, "cash=500")
+      expect quote.text_at("release") == id and quote.text_at("expires_local") == new_end
+      expect quote.json_at("methods.0.quote.delivers") == "7472.00"
+      expect slip(office.agent, "cash=500").contains("Expires {new_end}")
+    }
+
+    wait_past(dubai("03-10 00:00"))
+    expect office.expiry() == "no_release"
+    refusal = ask(office.agent, "cash=500")
+    expect refusal.status() == 404 and refusal.text_at("error") == "no_release"
+  })
+}
+
+test "an extended release keeps its prices, whatever has become of its draft and its coin" {
+  with_server(() => {
+    (office, id) = office_in_march()
+    draft = office.pricer.get("/releases/{id}").text_at("draft")
+    wait_past(dubai("03-02 12:00"))
+    revised = sample_table.replace(`"rate": 15.3}`, `"rate": 15.4}`)
+    expect office.pricer.put("/drafts/{draft}?revision=1", revised).status() == 200
+    wait_past(dubai("03-03 12:00"))
+    expect office.pricer.delete("/drafts/{draft}").status() == 204
+    if each(false, true) {
+      expect set_coin(office.manager, "AED", "0.5").status() == 200
+    }
+
+    wait_past(dubai("03-07 12:00"))
+    expect extend(office.manager, id, dubai("03-10 00:00")).status() == 200
+    wait_past(dubai("03-09 12:00"))
+    quote = ask(office.agent, "cash=1000")
+    expect quote.json_at("methods.0.quote.delivers") == "15094.00"
+    expect quote.json_at("methods.0.quote.rate") == "15.300000"
+    expect quote.json_at("methods.1.quote.payment") == "999.750"
+  })
+}
+
+test "an extended release's promotions keep their own times" {
+  with_server(() => {
+    (_, id) = office_in_march("12-10 00:00")
+    set_clock(dubai("12-09 12:00"))
+    (manager, agent) = (log_in("mara"), log_in("ana"))
+    expect extend(manager, id, dubai("12-20 00:00")).status() == 200
+    expect agent.get("/branches/deira/card").text_at("expires_local")
+      == "16 Dec 2027 00:00 (UTC+04:00)"
+
+    wait_past(dubai("12-17 12:00"))
+    quote = ask(agent, "cash=1000")
+    expect quote.json_at("methods.1.quote.delivers") == "15300.00"
+    expect quote.text_at("methods.1.quote.promotion") == "Pasko"
+    expect quote.text_at("expires_local") == "20 Dec 2027 00:00 (UTC+04:00)"
+  })
+}
+
+test "an extension needs a manager, a later end and a release that isn't withdrawn" {
+  with_server(() => {
+    (office, id) = office_in_march()
+    wait_past(dubai("03-07 10:00"))
+    (manager, later) = (office.manager, dubai("03-10 00:00"))
+    before = manager.get("/releases/{id}").body
+    for client in [office.pricer, office.agent] { expect extend(client, id, later).status() == 403 }
+
+    bad_ends = [dubai("03-08 00:00"), dubai("03-07 23:00"), "9999-12-31T23:00:00-04:00", "soon"]
+    var refusals = bad_ends.map(ends => extend(manager, id, ends))
+    for body in [`{}`, `{"ends":null}`, ""] {
+      refusals.push(manager.post("/releases/{id}/extend", body))
+    }
+
+    for refusal in refusals {
+      expect refusal.status() == 400 and refusal.text_at("field") == "ends"
+    }
+
+    expect extend(manager, "unknown", later).status() == 404
+    expect manager.get("/releases/{id}").body == before
+
+    expect manager.post("/releases/{id}/withdraw", "").status() == 200
+    too_late = extend(manager, id, later)
+    expect too_late.status() == 409 and too_late.text_at("error") == "already_over"
+    expect office.expiry() == "no_release"
+  })
+}
+
+test "a release can be extended before it starts and again, and then withdrawn" {
+  with_server(() => {
+    (office, id) = office_in_march()
+    expect extend(office.manager, id, dubai("03-10 00:00")).text_at("extended.by") == "mara"
+    expect extend(office.admin, id, dubai("03-12 00:00")).text_at("extended.by") == "root"
+    wait_past(dubai("03-01 07:59"))
+    expect office.expiry() == "no_release"
+
+    kill()
+    start([])
+    wait_past(dubai("03-01 08:00"))
+    expect office.expiry() == "12 Mar 2027 00:00 (UTC+04:00)"
+
+    wait_past(dubai("03-11 12:00"))
+    withdrawal = office.manager.post("/releases/{id}/withdraw", "")
+    expect withdrawal.status() == 200 and withdrawal.text_at("extended.by") == "root"
+    expect office.expiry() == "no_release"
+  })
+}
+
+test "an extension that runs into another release at one branch reaches none of them" {
+  with_server(() => {
+    (office, id) = office_in_march()
+    next = release_between(office, "03-09 00:00", "03-11 00:00", ["satwa"]).text_at("id")
+    wait_past(dubai("03-07 10:00"))
+    before = office.pricer.get("/releases/{id}").body
+    for ends in ["03-09 00:01", "03-11 00:00", "03-12 00:00"] {
+      refusal = extend(office.manager, id, dubai(ends))
+      expect refusal.status() == 409 and refusal.text_at("error") == "overlap"
+      expect refusal.text_at("field") == "branches[1]"
+    }
+
+    expect office.pricer.get("/releases/{id}").body == before
+    expect office.expiry() == "8 Mar 2027 00:00 (UTC+04:00)"
+
+    // The two may touch, and a withdrawn one is no longer in the way.
+    expect extend(office.manager, id, dubai("03-09 00:00")).status() == 200
+    expect office.manager.post("/releases/{next}/withdraw", "").status() == 200
+    expect extend(office.manager, id, dubai("03-12 00:00")).status() == 200
+    expect release_between(office, "03-11 00:00", "03-13 00:00", ["deira"]).text_at("error")
+      == "overlap"
+  })
+}
+
+test "a release that has ended isn't extended over the time when there was no card" {
+  with_server(() => {
+    (office, id) = office_in_march()
+    wait_past(dubai("03-08 09:00"))
+    refusal = extend(office.manager, id, dubai("03-10 00:00"))
+    expect refusal.status() == 409 and refusal.text_at("error") == "already_over"
+    expect office.expiry() == "no_release"
+    expect ask_at(office.pricer, dubai("03-08 08:00")).text_at("error") == "no_release"
+  })
+}
+
 test "an agent can't tell that there's a draft, another branch or another branch's release" {
   set_time_limit(5m)
   secret = each("draft", "branch", "release")
@@ -1316,7 +1516,7 @@ test "an agent can't tell that there's a draft, another branch or another branch
     office = open_office()
     expect schedule(office.manager, office.draft(march), none, 9).status() == 201
     draft = office.draft(april)
-    _ = worlds.secretly(
+    made = worlds.secretly(
       owner: office.manager,
       outsiders: [office.agent, anonymous()],
       () => match secret {
@@ -1325,6 +1525,9 @@ test "an agent can't tell that there's a draft, another branch or another branch
         else => schedule(office.manager, draft, none, 2, ["satwa"])
       },
     )
+
+    id = made.text_at(if secret == "branch" { "code" } else { "id" })
+    for outsider in [office.agent, anonymous()] { _ = extend(outsider, id, midnight(12)) }
 
     for code in ["deira", "satwa", "karama"] {
       worlds.also_get(["/branches/{code}/card", "/branches/{code}/card.html"])
@@ -1356,6 +1559,7 @@ fn set_up_branch(name: Str) -> Customer {
   draft = pricer.post("/drafts", march.replace("March", name)).text_at("id")
   _ = schedule(manager, draft, none, 5, [code, "{code}-kiosk"])
   _ = manager.post("/releases/{schedule(manager, draft, 5, 9, [code]).text_at("id")}/withdraw", "")
+  _ = extend(manager, schedule(manager, draft, 10, 12, [code]).text_at("id"), midnight(14))
   _ = pricer.put("/drafts/{pricer.post("/drafts", march).text_at("id")}?revision=1", april)
 
   Customer {

@@ -1,4 +1,4 @@
-// Scheduling a draft for some branches, and withdrawing it.
+// Scheduling a draft for some branches, putting off its end, and withdrawing it.
 import error
 import json { Json }
 import server/http { Request, Response }
@@ -16,6 +16,7 @@ import ./times { Time }
 pub fn add_routes(edit router: http.Router<Text>) {
   router.read("GET /releases", list)
   router.read("GET /releases/:id", show)
+  router.write("POST /releases/:id/extend", extend)
   router.write("POST /releases/:id/withdraw", withdraw)
   router.with(http.Options { max_body: 1 << 20 }, group => group.write("POST /releases", schedule))
 }
@@ -29,14 +30,16 @@ data ReleaseReply is Json {
   starts: Moment,
   ends: Moment,
   scheduled: Signature,
+  extended: Signature?,
   withdrawn: Signature?,
   branches: List<BranchCode>? = none,
   table: PriceTable? = none,
 }
 
 fn ReleaseReply.new(id: Str, release: Release) -> ReleaseReply {
-  Release { draft, revision, prices, starts, ends, scheduled, withdrawn, .. } = release
-  ReleaseReply { id, name: prices.table.name, draft, revision, starts, ends, scheduled, withdrawn }
+  Release { draft, revision, prices, starts, ends, scheduled, extended, withdrawn, .. } = release
+  name = prices.table.name
+  ReleaseReply { id, name, draft, revision, starts, ends, scheduled, extended, withdrawn }
 }
 
 fn list(_: Pricer, request: Request, wanted: Wanted) -> Page<ReleaseReply> {
@@ -90,6 +93,23 @@ fn schedule(manager: Manager, request: Request, plan: Plan) -> Response {
     id = tx.new_id()
     calendar.publish(edit state, id, release)
     http.json_of(201, ReleaseReply(id, release))
+  })
+}
+
+data Extension is Json { ends: Time }
+
+fn extend(manager: Manager, request: Request, id: Str, body: http.Later<Extension>) -> Response {
+  // The library's refusal of an empty body wouldn't name the field.
+  if not request.has_body() {
+    fail error.with_field(error.bad_request("is needed"), "ends")
+  }
+
+  ends = body.read().ends
+
+  database.write(request, manager.caller, (state, tx) => {
+    access.check_role(tx, :manager)
+    release = calendar.extend(edit state, id, ends, sign(tx))
+    http.json_of(200, ReleaseReply(id, release))
   })
 }
 

@@ -38,6 +38,7 @@ pub data Release {
   ends: Moment,
   scheduled: Signature,
   withdrawn: Signature? = none,
+  extended: Signature? = none,  // the last time that its end was put off
 } where starts < ends
 
 fn Release.has_writable_times(self) -> Bool {
@@ -162,6 +163,7 @@ pub State is saved_state.Stored {
         release = now else return true
         was is not none or release.has_writable_times()
       })
+      and releases.all_new_values(before.releases, it => it.ends, ends => times.is_writable(ends))
 
     tx.guard_rule("every new time can be written in RFC 3339", are_writable)
 
@@ -169,7 +171,7 @@ pub State is saved_state.Stored {
     is_published_by_manager = releases.all_changes(before.releases, (_, _, _) => is_manager)
       and editions.all_changes(before.editions, (_, _, _) => is_manager)
     kept_is_published_by_manager =
-      tx.keeps_rule("only a manager publishes or withdraws", is_published_by_manager)
+      tx.keeps_rule("only a manager publishes, extends or withdraws", is_published_by_manager)
     proved require kept_is_published_by_manager
 
     is_as_seen = releases.all_changes(before.releases, (_, was, now) => {
@@ -199,12 +201,32 @@ pub State is saved_state.Stored {
 
     is_fixed = releases.all_changes(before.releases, (_, was, now) => {
       earlier = was else return true
-      now is some(later)
-        and later == Release { ..earlier, withdrawn: earlier.withdrawn else later.withdrawn }
+      later = now else return false
+      if earlier.ends < later.ends {
+        later == Release { ..earlier, ends: later.ends, extended: later.extended }
+      } else {
+        later == Release { ..earlier, withdrawn: earlier.withdrawn else later.withdrawn }
+      }
     })
 
-    kept_fixed = tx.keeps_rule("a release only changes by being withdrawn", is_fixed)
+    kept_fixed = tx.keeps_rule("a release only changes by being extended or withdrawn", is_fixed)
     proved require kept_fixed
+
+    is_in_time = releases.all_changes(before.releases, (_, was, now) => {
+      earlier = was else return true
+      now?.ends == earlier.ends or (earlier.withdrawn is none and tx.now < earlier.ends)
+    })
+
+    kept_is_in_time = tx.keeps_rule("a release that's over isn't extended", is_in_time)
+    proved require kept_is_in_time
+
+    is_signed = releases.all_changes(before.releases, (_, was, now) => {
+      earlier = was else return true
+      now?.ends == earlier.ends or now?.extended?.at == tx.now
+    })
+
+    kept_is_signed = tx.keeps_rule("an extension is dated when it's made", is_signed)
+    proved require kept_is_signed
 
     all_fit = editions.all_changes(before.editions, ((code, ends), _, now) => {
       edition = now else return true
@@ -224,12 +246,12 @@ pub State is saved_state.Stored {
 
     all_reached = releases.all_changes(before.releases, (id, was, now) => {
       release = now else return true
-      if was is not none or release.withdrawn is not none { return true }
+      if was?.ends == release.ends or release.withdrawn is not none { return true }
       release.branches.all(code => editions.get((code, release.ends))?.release == id)
     })
 
     kept_all_reached =
-      tx.keeps_rule("a new release reaches every branch that it lists", all_reached)
+      tx.keeps_rule("a new release or end reaches every branch that it lists", all_reached)
     proved require kept_all_reached
 
     none_left = releases.all_changes(before.releases, (id, _, now) => {
@@ -243,12 +265,13 @@ pub State is saved_state.Stored {
 
     // No edition goes by the clock, which may be wrong. And since a change can only touch the
     // editions of the releases that it changes, its work doesn't grow with the calendar.
-    all_last = editions.all_changes(before.editions, (_, was, _) => {
+    all_last = editions.all_changes(before.editions, ((_, ends), was, _) => {
       edition = was else return true
-      releases.read(edition.release, it => it.withdrawn is not none) == true
+      releases.read(edition.release, it => it.withdrawn is not none or ends < it.ends) == true
     })
 
-    kept_all_last = tx.keeps_rule("an edition stays unless its release is withdrawn", all_last)
+    kept_all_last =
+      tx.keeps_rule("an edition stays unless its release is extended or withdrawn", all_last)
     proved require kept_all_last
 
     // This proves what the two guards on editions test, and that it stays true of every row.

@@ -42,6 +42,14 @@ fn withdraw(edit state: State) {
   state.editions.remove(("deira", hour(20)))
 }
 
+// Puts off the end of the sample state's release.
+fn extend(edit state: State, ends: Int = 30) {
+  release = state.releases.get("r") else panic("the sample state has it")
+  state.editions.remove(("deira", release.ends))
+  state.editions.put(("deira", hour(ends)), Edition { release: "r", starts: release.starts })
+  state.releases.put("r", Release { ..release, ends: hour(ends), extended: signature })
+}
+
 // Returns the name of the rule that refuses this edit of the sample state, if any does.
 fn broken_rule(role: Role, make_edit: fn(edit State)) -> Text? {
   broken_rule_from(sample_state(), role, make_edit)
@@ -163,6 +171,7 @@ test "every new time can be written in RFC 3339" {
   rule = "every new time can be written in RFC 3339"
   too_late = 80_000_000
   expect broken_rule(:manager, state => add_release(edit state, "s", 20, too_late)) == rule
+  expect broken_rule(:manager, state => extend(edit state, too_late)) == rule
 
   var table = sample_prices("March").table
   promotions: List<Promotion> = [Promotion { name: "Long", ends: hour(too_late) }]
@@ -184,10 +193,13 @@ test "every new time can be written in RFC 3339" {
   expect broken_rule_from(before, :manager, state => withdraw(edit state)) is none
 }
 
-test "only a manager publishes or withdraws" {
+test "only a manager publishes, extends or withdraws" {
   expect broken_rule(:manager, state => add_release(edit state, "s", 20, 30)) is none
-  expect broken_rule(:pricing, state => add_release(edit state, "s", 20, 30))
-    == "only a manager publishes or withdraws"
+  expect broken_rule(:manager, state => extend(edit state)) is none
+
+  rule = "only a manager publishes, extends or withdraws"
+  expect broken_rule(:pricing, state => add_release(edit state, "s", 20, 30)) == rule
+  expect broken_rule(:pricing, state => extend(edit state)) == rule
 }
 
 test "a release has the prices of the revision that it names" {
@@ -209,8 +221,8 @@ test "a withdrawal is dated when it's made" {
   }) == "a withdrawal is dated when it's made"
 }
 
-test "a release only changes by being withdrawn" {
-  rule = "a release only changes by being withdrawn"
+test "a release only changes by being extended or withdrawn" {
+  rule = "a release only changes by being extended or withdrawn"
   april = sample_prices("April")
   expect broken_rule(:manager, state => withdraw(edit state)) is none
   expect broken_rule(:manager, state => {
@@ -219,6 +231,13 @@ test "a release only changes by being withdrawn" {
 
   expect broken_rule(:manager, state => state.releases.remove("r")) == rule
 
+  // An extension only moves the end, and only later.
+  expect broken_rule(:manager, state => extend(edit state, 19)) == rule
+  expect broken_rule(:manager, state => {
+    extend(edit state)
+    _ = state.releases.update("r", it => { it.prices = april })
+  }) == rule
+
   // A withdrawal is final.
   var withdrawn = sample_state()
   withdraw(edit withdrawn)
@@ -226,10 +245,38 @@ test "a release only changes by being withdrawn" {
     == rule
 }
 
+test "a release that's over isn't extended" {
+  var before = sample_state()
+  if each(false, true) {
+    withdraw(edit before)
+  } else {
+    before.editions.remove(("deira", hour(20)))
+    add_release(edit before, "r", -5, 0)  // The change is made at hour 0.
+  }
+
+  expect broken_rule_from(before, :manager, state => extend(edit state))
+    == "a release that's over isn't extended"
+}
+
+test "an extension is dated when it's made" {
+  misdated = Signature { ..signature, at: hour(0) + each(-1us, 1us) }
+  extended = each(none, some(misdated))
+  expect broken_rule(:manager, state => {
+    extend(edit state)
+    _ = state.releases.update("r", it => { it.extended = extended })
+  }) == "an extension is dated when it's made"
+}
+
 test "an edition matches its release, and overlaps no other" {
   rule = "an edition matches its release, and overlaps no other"
   (starts, ends) = each((5, 11), (19, 25), (12, 18), (5, 25))
   expect broken_rule(:manager, state => add_release(edit state, "s", starts, ends)) == rule
+
+  // An extension can't leave a branch with the old end too.
+  expect broken_rule(:manager, state => {
+    extend(edit state)
+    state.editions.put(("deira", hour(20)), Edition { release: "r", starts: hour(10) })
+  }) == rule
 
   too_late = Edition { release: "r", starts: hour(30) }
   expect broken_rule(:manager, state => state.editions.put(("deira", hour(40)), too_late)) == rule
@@ -254,12 +301,17 @@ test "an edition is at a branch that its release lists" {
   }) == "an edition is at a branch that its release lists"
 }
 
-test "a new release reaches every branch that it lists" {
+test "a new release or end reaches every branch that it lists" {
   expect broken_rule(:manager, state => {
     state.branches.put("satwa", deira)
     add_release(edit state, "s", 20, 30)
     _ = state.releases.update("s", it => { it.branches.push("satwa") })
-  }) == "a new release reaches every branch that it lists"
+  }) == "a new release or end reaches every branch that it lists"
+
+  expect broken_rule(:manager, state => {
+    extend(edit state)
+    state.editions.remove(("deira", hour(30)))
+  }) == "a new release or end reaches every branch that it lists"
 }
 
 test "a withdrawal leaves no edition behind" {
@@ -268,11 +320,11 @@ test "a withdrawal leaves no edition behind" {
   }) == "a withdrawal leaves no edition behind"
 }
 
-test "an edition stays unless its release is withdrawn" {
+test "an edition stays unless its release is extended or withdrawn" {
   // The change is made at hour 0, so the second of these has ended.
   (starts, ends) = each((20, 30), (-9, -5))
   var before = sample_state()
   add_release(edit before, "s", starts, ends)
   expect broken_rule_from(before, :manager, state => state.editions.remove(("deira", hour(ends))))
-    == "an edition stays unless its release is withdrawn"
+    == "an edition stays unless its release is extended or withdrawn"
 }
