@@ -205,6 +205,7 @@ pub fn extend(edit state: State, id: Str, ends: Moment, signature: Signature) ->
   release = Release { ..was, ends, extended: signature }
   remove_editions(edit state.editions, id, was)
   add_editions(edit state.editions, id, release)
+  state.earlier_ends.insert((id, was.ends), signature.at)
   state.releases.put(id, release)
   release
 }

@@ -40,14 +40,38 @@ fn covers(release: Release, code: Str, at: Moment) -> Bool {
   release.starts <= at < until and release.branches.any(listed => listed == code)
 }
 
+// Says that, as things stood at `at`, the release was to run past `later`. An extension counts from
+// the moment that it's made.
+pub spec fn was_to_outlast(state: State, id: Text, at: Moment, later: Moment) -> Bool {
+  state.releases.row(id) is some(release) and later < release.ends and every ends: Moment {
+    if at < ends and state.earlier_ends.row((id, ends)) is some(put_off) and at < put_off {
+      later < ends
+    }
+  }
+}
+
+// Returns the end that the release had at that moment, which is the one that its cards went by.
+pub fn end_at(state: State, id: Str, at: Moment) -> Moment {
+  claim every later: Moment { (later < result) == was_to_outlast(state, id, at, later) }
+
+  ends = state.releases.read(id, it => it.ends) else panic("releases are never removed")
+  for row in state.earlier_ends.all().under(id).after((id, at)).before((id, ends)) {
+    if at < row.value() { return row.key().1 }
+  }
+
+  ends
+}
+
 // Says that a change made at `now` leaves each branch the same releases at every earlier moment,
-// with the same prices. `State.rules` has every change meet this.
+// with the same prices and the same end at that moment. `State.rules` has every change meet this.
 pub spec fn keeps_past(before: State, after: State, now: Moment) -> Bool {
   every id: Text, code: Text, at: Moment {
     if at < now {
       was_offered(before, id, code, at) == was_offered(after, id, code, at)
         and if before.releases.row(id) is some(was) {
-          after.releases.row(id) is some(it) and it.prices == was.prices and it.ends == was.ends
+          after.releases.row(id)?.prices == was.prices and every later: Moment {
+            was_to_outlast(before, id, at, later) == was_to_outlast(after, id, at, later)
+          }
         } else {
           true
         }
@@ -61,7 +85,7 @@ pub proof fn past_is_fixed(before: State, after: State, now: Moment, code: Text,
 
   claim match (release_at(before, code, at), release_at(after, code, at)) {
     (some((old_id, was)), some((id, it))) =>
-      id == old_id and it.prices == was.prices and it.ends == was.ends
+      id == old_id and it.prices == was.prices and end_at(after, id, at) == end_at(before, id, at)
     (none, none) => true
     else => false
   }

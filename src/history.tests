@@ -54,3 +54,26 @@ test "a release that's scheduled with the clock set back doesn't replace the one
   schedule(edit state, "b", 3, 7)
   expect id_at(state, hour(4)) == "a" and id_at(state, hour(5)) == "b"
 }
+
+test "a release has each new end from the very microsecond that it's extended" {
+  var state = State {}
+  schedule(edit state, "a", 1, 5)
+  schedule(edit state, "b", 20, 30)
+  for (n, ends) in [(2, 6), (4, 7), (4, 8), (7, 9)] {
+    _ = calendar.extend(edit state, "a", hour(ends), signed_at(n))
+  }
+
+  _ = calendar.extend(edit state, "b", hour(40), signed_at(8))
+  for (n, just_before, from_then) in [(2, 5, 6), (4, 6, 8), (7, 8, 9)] {
+    expect end_at(state, "a", hour(n) - 1us) == hour(just_before)
+    expect end_at(state, "a", hour(n)) == hour(from_then)
+  }
+}
+
+test "an extension that's made with the clock set back doesn't replace the end that was offered" {
+  var state = State {}
+  schedule(edit state, "a", 1, 5)
+  _ = calendar.extend(edit state, "a", hour(7), signed_at(4))
+  _ = calendar.extend(edit state, "a", hour(9), signed_at(2))
+  expect [1, 3, 4].map(n => end_at(state, "a", hour(n))) == [hour(5), hour(5), hour(9)]
+}

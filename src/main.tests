@@ -1509,6 +1509,30 @@ test "a release that has ended isn't extended over the time when there was no ca
   })
 }
 
+test "a past quote expires when the card of its moment did, however often the end has moved since" {
+  with_server(() => {
+    (office, id) = office_in_march()
+    var quotes = List<Reply>()
+    for (when, ends) in [("03-07 10:00", "03-10 00:00"), ("03-09 10:00", "03-12 00:00")] {
+      wait_past(dubai(when))
+      quotes.push(ask(office.agent, "cash=1000"))
+      wait(1s)
+      expect extend(office.manager, id, dubai(ends)).status() == 200
+      wait(1s)
+      quotes.push(ask(office.agent, "cash=1000"))
+    }
+
+    expect quotes.map(it => it.text_at("expires_local"))
+      == [8, 10, 10, 12].map(day => "{day} Mar 2027 00:00 (UTC+04:00)")
+
+    kill()
+    start([])
+    for quote in quotes {
+      expect ask_at(office.pricer, quote.text_at("issued_at")).body == quote.body
+    }
+  })
+}
+
 test "an agent can't tell that there's a draft, another branch or another branch's release" {
   set_time_limit(5m)
   secret = each("draft", "branch", "release")

@@ -73,11 +73,14 @@ pub fn recall(state: State, code: Str, question: Question, at: Moment) -> Quotat
   claim if succeeds and result is some(quotation) {
     quotation.issued_at == at
       and state.releases.row(quotation.release) is some(named)
-      and quotation.is_from(named, question)
+      and quotation.is_from(
+        Release { ..named, ends: history.end_at(state, quotation.release, at) },
+        question,
+      )
   }
 
   (id, release) = try history.release_at(state, code, at)
-  from_release(id, release, question, at)
+  from_release(id, Release { ..release, ends: history.end_at(state, id, at) }, question, at)
 }
 
 fn from_release(id: Str, release: Release, question: Question, at: Moment) -> Quotation {

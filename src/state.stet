@@ -56,6 +56,10 @@ pub type State {
   pub drafts: store.Table<Text, Draft> = store.Table(),
   pub releases: store.Table<Text, Release> = store.Table(),
   pub editions: Editions = store.Table(),
+
+  // When each end was put off, by release id and that end. They're kept apart from the release, so
+  // that withdrawing it takes no more memory however often it has been extended.
+  pub earlier_ends: store.Table<(Text, Moment), Moment> = store.Table(),
 }
 
 pub State is store.Tables
@@ -76,7 +80,7 @@ pub State is saved_state.Stored {
   keeps_members = true
 
   fn rules(before: State, after: State, edit tx: Tx) {
-    State { branches, agent_branches, coins, drafts, releases, editions } = after
+    State { branches, agent_branches, coins, drafts, releases, editions, earlier_ends } = after
 
     by_manager = branches.all_changes(before.branches, (_, _, _) => tx.role >= access.manager_rank)
     kept_by_manager = tx.keeps_rule("only a manager changes a branch", by_manager)
@@ -227,6 +231,24 @@ pub State is saved_state.Stored {
 
     kept_is_signed = tx.keeps_rule("an extension is dated when it's made", is_signed)
     proved require kept_is_signed
+
+    is_recorded = releases.all_changes(before.releases, (id, was, now) => {
+      earlier = was else return true
+      now?.ends == earlier.ends or earlier_ends.get((id, earlier.ends)) == tx.now
+    })
+
+    kept_is_recorded = tx.keeps_rule("an extension records the end that it replaces", is_recorded)
+    proved require kept_is_recorded
+
+    are_genuine = earlier_ends.all_changes(before.earlier_ends, ((id, ends), was, _) => {
+      was is none
+        and before.releases.read(id, it => it.ends) == ends
+        and releases.read(id, it => it.ends) != ends
+    })
+
+    kept_are_genuine =
+      tx.keeps_rule("only an extension records an earlier end, and that's final", are_genuine)
+    proved require kept_are_genuine
 
     all_fit = editions.all_changes(before.editions, ((code, ends), _, now) => {
       edition = now else return true

@@ -47,6 +47,7 @@ fn extend(edit state: State, ends: Int = 30) {
   release = state.releases.get("r") else panic("the sample state has it")
   state.editions.remove(("deira", release.ends))
   state.editions.put(("deira", hour(ends)), Edition { release: "r", starts: release.starts })
+  state.earlier_ends.put(("r", release.ends), signature.at)
   state.releases.put("r", Release { ..release, ends: hour(ends), extended: signature })
 }
 
@@ -265,6 +266,28 @@ test "an extension is dated when it's made" {
     extend(edit state)
     _ = state.releases.update("r", it => { it.extended = extended })
   }) == "an extension is dated when it's made"
+}
+
+test "an extension records the end that it replaces" {
+  rule = "an extension records the end that it replaces"
+  is_misdated = each(false, true)
+  expect broken_rule(:manager, state => {
+    extend(edit state)
+    state.earlier_ends.remove(("r", hour(20)))
+    if is_misdated { state.earlier_ends.put(("r", hour(20)), hour(1)) }
+  }) == rule
+}
+
+test "only an extension records an earlier end, and that's final" {
+  rule = "only an extension records an earlier end, and that's final"
+  made_up = ("r", hour(each(15, 30)))
+  real = ("r", hour(20))
+  var before = sample_state()
+  extend(edit before)
+  expect broken_rule_from(before, :manager, state => state.earlier_ends.put(made_up, hour(0)))
+    == rule
+  expect broken_rule_from(before, :manager, state => state.earlier_ends.put(real, hour(1))) == rule
+  expect broken_rule_from(before, :manager, state => state.earlier_ends.remove(real)) == rule
 }
 
 test "an edition matches its release, and overlaps no other" {
