@@ -565,6 +565,7 @@ type ServerClock = right | fast
 
 type Action =
   | release(Reach, Delay, Few, ServerClock)
+  | extend(Few, Few)
   | withdraw(Few)
   | change_coin
   | next_day
@@ -584,6 +585,14 @@ data Booking {
 
 fn Booking.holds(self, code: Text, day: Int) -> Bool {
   not @is_withdrawn and @codes.has(code) and @starts <= day < @ends
+}
+
+fn any_holds(bookings: [Booking], codes: [Text], starts: Int, ends: Int) -> Bool {
+  for day in starts..ends {
+    if bookings.any(it => codes.any(code => it.holds(code, day))) { return true }
+  }
+
+  false
 }
 
 // Returns the parts of a quote that nothing may change later, or the code of its refusal.
@@ -609,10 +618,7 @@ fn check_against_list(actions: [Action]) {
       :release(reach, delay, more_days, clock) => {
         codes = all_codes.filter(code => reach is :both or code == reach.name)
         (starts, ends) = (today + delay, today + delay + 1 + more_days)
-        var is_taken = false
-        for day in starts..ends {
-          if bookings.any(it => codes.any(code => it.holds(code, day))) { is_taken = true }
-        }
+        is_taken = any_holds(bookings, codes, starts, ends)
 
         // A fast clock shows the day before the release starts, and is then put right.
         fast_by = if clock is :fast and delay > 0 { 24h * (delay - 1) } else { 0s }
@@ -623,6 +629,22 @@ fn check_against_list(actions: [Action]) {
         expect reply.status() == if is_taken { 409 } else { 201 }
         if not is_taken {
           bookings.push(Booking { id: reply.text_at("id"), codes, starts, ends, coin })
+        }
+      }
+      :extend(age, more_days) => {
+        index = bookings.size - 1 - age
+        booking = bookings.get(index) else continue
+        ends = booking.ends + more_days
+        reply = extend(admin, booking.id, midnight(ends))
+        if booking.is_withdrawn or booking.ends <= today {
+          expect reply.text_at("error") == "already_over"
+        } else if more_days == 0 {
+          expect reply.status() == 400
+        } else if any_holds(bookings, booking.codes, booking.ends, ends) {
+          expect reply.text_at("error") == "overlap"
+        } else {
+          expect reply.status() == 200
+          bookings[index].ends = ends
         }
       }
       :withdraw(age) => {
@@ -689,6 +711,24 @@ test "a release reaches all of its branches, and a withdrawal clears them all" {
     :next_day,
     :next_day,
     :withdraw(1),
+  ]))
+}
+
+test "an extension fills a gap up to the next release, and holds that time against a new one" {
+  with_server(() => check_against_list([
+    :release(:both, 0, 0, :right),
+    :release(:satwa, 2, 0, :right),
+    :extend(1, 2),
+    :extend(1, 1),
+    :release(:deira, 1, 0, :right),
+    :crash,
+    :next_day,
+    :withdraw(0),
+    :extend(0, 1),
+    :extend(1, 1),
+    :next_day,
+    :next_day,
+    :extend(1, 1),
   ]))
 }
 
@@ -1530,6 +1570,62 @@ test "a past quote expires when the card of its moment did, however often the en
     for quote in quotes {
       expect ask_at(office.pricer, quote.text_at("issued_at")).body == quote.body
     }
+  })
+}
+
+test "of an extension and a new release that want the same day at once, only one gets it" {
+  with_server(() => {
+    office = open_office()
+    draft = office.draft(sample_table)
+    id = schedule(office.manager, draft, none, 5, ["deira", "satwa"]).text_at("id")
+    statuses = simulate(only: [], () => tasks.map_index(2, i => match i {
+      0 => extend(office.manager, id, midnight(7)).status()
+      else => schedule(office.admin, draft, 6, 9, ["satwa"]).status()
+    }))
+
+    expect statuses == [200, 409] or statuses == [409, 201]
+    expect office.expiry() == "{if statuses[0] == 200 { 7 } else { 5 }} Mar 2027 04:00 (UTC+04:00)"
+  })
+}
+
+test "extensions that are sent together never shorten a release, or undo its withdrawal" {
+  with_server(() => {
+    office = open_office()
+    id = schedule(office.manager, office.draft(sample_table), none, 5, ["deira", "satwa"])
+      .text_at("id")
+    statuses = simulate(
+      only: [],
+      () => tasks.map_index(2, i => extend(office.manager, id, midnight(6 + i)).status()),
+    )
+    expect statuses == [200, 200] or statuses == [400, 200]
+    expect office.expiry() == "7 Mar 2027 04:00 (UTC+04:00)"
+
+    last = simulate(only: [], () => tasks.map_index(2, i => match i {
+      0 => extend(office.manager, id, midnight(8)).status()
+      else => office.admin.post("/releases/{id}/withdraw", "").status()
+    }))
+
+    expect last == [200, 200] or last == [409, 200]
+    expect office.expiry() == "no_release"
+  })
+}
+
+test "whatever fails, a new end reaches both branches or neither, and a retry is answered" {
+  set_time_limit(5m)
+  with_server(() => {
+    office = open_office()
+    id = schedule(office.manager, office.draft(sample_table), none, 20, ["deira", "satwa"])
+      .text_at("id")
+    wait_past(midnight(10))  // A clock that jumps back then still finds it started.
+    manager = office.manager.with_header("idempotency-key", "longer")
+    reply = simulate(() => extend(manager, id, midnight(25)))
+
+    is_saved = office.pricer.get("/releases/{id}").contains("extended")
+    if reply.end is :status(200) { expect is_saved }
+    expect office.expiry() == "{if is_saved { 25 } else { 20 }} Mar 2027 04:00 (UTC+04:00)"
+
+    expect extend(manager, id, midnight(25)).status() == 200
+    expect office.expiry() == "25 Mar 2027 04:00 (UTC+04:00)"
   })
 }
 
