@@ -1,5 +1,6 @@
 #!/usr/bin/env python3
-"""Fills the built server's memory with releases, and has a manager withdraw the one in force."""
+"""Fills the built server's memory with releases, and has a manager withdraw the one in force,
+which has been extended."""
 import json
 from concurrent.futures import ThreadPoolExecutor
 from datetime import date, timedelta
@@ -43,7 +44,9 @@ def withdraw_when_full(memory, table, codes):
         call(token, "PUT", f"/currencies/{currency}", coin, 201)
         draft = call(token, "POST", "/drafts", table, 201)["id"]
         plan = {"draft": draft, "revision": 1, "branches": codes}
-        release = call(token, "POST", "/releases", dict(plan, ends=midnight(0)), 201)["id"]
+        release = call(token, "POST", "/releases", dict(plan, ends=midnight(-20)), 201)["id"]
+        for day in range(-19, 1):
+            call(token, "POST", f"/releases/{release}/extend", {"ends": midnight(day)})
         assert call(token, "GET", card_path)["release"] == release
 
         fill(token, plan)

@@ -104,11 +104,15 @@ def main():
         slip = call(token, "GET", quote_path + ".html?cash=1000000000")
         assert slip.decode().count("₱10,000,000,000,000.00") == 20
 
+        later = {"ends": "9999-12-31T23:59:59.000Z"}
+        extended = call(token, "POST", f"/releases/{release}/extend", later)
+        assert extended["ends"] == later["ends"]
+
     # The first server was killed, so this shows what reached the disk.
     with running_server() as server:
         assert call(token, "GET", card_path)["prices"] == prices
         assert call(token, "GET", f"/releases/{release}")["branches"] == codes
-        assert len(call(token, "GET", "/releases")["items"]) == 1
+        assert call(token, "GET", "/releases")["items"] == [extended]
         call(token, "POST", f"/releases/{release}/withdraw")
         call(token, "GET", card_path, status=404)
         past = call(token, "GET", f"{quote_path}?cash=1000000000&at={quote['issued_at']}")
