@@ -91,7 +91,8 @@ pub fn publish(edit state: State, id: Str, release: Release) {
 
   // It's never refused without a reason.
   claim if is_valid(old state) and every code in release.branches {
-    takes_currency(old state, code, release) and not clashes(old state, code, release)
+    takes_currency(old state, code, release)
+      and not clashes(old state, code, release.starts, release.ends)
   } {
     succeeds
   }
@@ -108,13 +109,13 @@ pub fn publish(edit state: State, id: Str, release: Release) {
   state.releases.insert(id, release)
 }
 
-spec fn clashes(state: State, code: Str, release: Release) -> Bool {
+spec fn clashes(state: State, code: Str, from: Moment, until: Moment) -> Bool {
   any id: Text {
     state.releases.row(id) is some(other)
       and other.withdrawn is none
       and lists(other, code)
-      and other.starts < release.ends
-      and release.starts < other.ends
+      and other.starts < until
+      and from < other.ends
   }
 }
 
@@ -137,19 +138,19 @@ fn check_branch(state: State, code: Str, release: Release) {
     fail error.conflict("That branch takes another currency.", code: "wrong_currency")
   }
 
-  check_free(state.editions, code, release.starts, release.ends)
+  check_free(state, code, release.starts, release.ends)
 }
 
 // Taking over from another release would break the expiry time on cards that are already out.
-fn check_free(editions: Editions, code: Str, from: Moment, until: Moment) {
-  claim if never_overlap(editions) { succeeds == is_free(editions, code, from, until) }
+fn check_free(state: State, code: Str, from: Moment, until: Moment) {
+  claim if is_valid(state) { succeeds == is_free(state.editions, code, from, until) }
 
-  next = next_edition(editions, code, from)
+  next = next_edition(state.editions, code, from)
 
   // Each later edition starts after this one has ended, so only this one has to be tested.
-  prove if never_overlap(editions) and next is some((ends, _)) {
+  prove if never_overlap(state.editions) and next is some((ends, _)) {
     every later_end: Moment {
-      if ends < later_end and editions.row((code, later_end)) is some(later) {
+      if ends < later_end and state.editions.row((code, later_end)) is some(later) {
         ends <= later.starts
       }
     }
@@ -188,6 +189,23 @@ fn add_editions(edit editions: Editions, id: Str, release: Release) {
 
 // Puts off a release's end at all of its branches, and returns it as it now is.
 pub fn extend(edit state: State, id: Str, ends: Moment, signature: Signature) -> Release {
+  claim if is_valid(old state) { is_valid(state) }
+  claim if fails { identical(state, old state) }
+  claim if succeeds {
+    (old state).releases.row(id) is some(before)
+      and result == Release { ..before, ends, extended: signature }
+      and state.releases.row(id) == result
+  }
+
+  // It's refused just when there's a reason.
+  claim if is_valid(old state) {
+    succeeds
+      == ((old state).releases.row(id) is some(before)
+        and before.withdrawn is none
+        and signature.at < before.ends < ends
+        and every code in before.branches { not clashes(old state, code, before.ends, ends) })
+  }
+
   // One that has ended would come to count for a time when its branches had no card.
   was = find_unfinished(state, id, signature.at)
   if ends <= was.ends {
@@ -195,9 +213,13 @@ pub fn extend(edit state: State, id: Str, ends: Moment, signature: Signature) ->
   }
 
   for index, code in was.branches {
+    invariant if is_valid(state) {
+      every i in 0..index { is_free(state.editions, was.branches[i], was.ends, ends) }
+    }
+
     // In data from a version that cleared ended editions, it may have lost the time that it had.
     has_place = state.editions.get((code, was.ends))?.release == id
-    check_free(state.editions, code, if has_place { was.ends } else { was.starts }, ends) catch e {
+    check_free(state, code, if has_place { was.ends } else { was.starts }, ends) catch e {
       fail error.with_field(e, "branches[{index}]")
     }
   }

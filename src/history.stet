@@ -40,22 +40,28 @@ fn covers(release: Release, code: Str, at: Moment) -> Bool {
   release.starts <= at < until and release.branches.any(listed => listed == code)
 }
 
-// Says that, as things stood at `at`, the release was to run past `later`. An extension counts from
-// the moment that it's made.
-pub spec fn was_to_outlast(state: State, id: Text, at: Moment, later: Moment) -> Bool {
-  state.releases.row(id) is some(release) and later < release.ends and every ends: Moment {
-    if at < ends and state.earlier_ends.row((id, ends)) is some(put_off) and at < put_off {
-      later < ends
-    }
+// A release's end at a moment is the earliest of its ends that hadn't been put off by then.
+pub spec fn is_end_at(state: State, id: Text, at: Moment, ends: Moment) -> Bool {
+  still_stood(state, id, at, ends) and every other: Moment {
+    if still_stood(state, id, at, other) { ends <= other }
   }
 }
 
-// Returns the end that the release had at that moment, which is the one that its cards went by.
+spec fn still_stood(state: State, id: Text, at: Moment, ends: Moment) -> Bool {
+  state.releases.row(id)?.ends == ends
+    or (at < ends and state.earlier_ends.row((id, ends)) is some(put_off) and at < put_off)
+}
+
+// Returns the end that the release's cards went by at that moment.
 pub fn end_at(state: State, id: Str, at: Moment) -> Moment {
-  claim every later: Moment { (later < result) == was_to_outlast(state, id, at, later) }
+  claim is_end_at(state, id, at, result)
 
   ends = state.releases.read(id, it => it.ends) else panic("releases are never removed")
   for row in state.earlier_ends.all().under(id).after((id, at)).before((id, ends)) {
+    invariant every other: Moment {
+      if other < ends and still_stood(state, id, at, other) { _rest.rows_left().has((id, other)) }
+    }
+
     if at < row.value() { return row.key().1 }
   }
 
@@ -69,8 +75,8 @@ pub spec fn keeps_past(before: State, after: State, now: Moment) -> Bool {
     if at < now {
       was_offered(before, id, code, at) == was_offered(after, id, code, at)
         and if before.releases.row(id) is some(was) {
-          after.releases.row(id)?.prices == was.prices and every later: Moment {
-            was_to_outlast(before, id, at, later) == was_to_outlast(after, id, at, later)
+          after.releases.row(id)?.prices == was.prices and every ends: Moment {
+            if is_end_at(before, id, at, ends) { is_end_at(after, id, at, ends) }
           }
         } else {
           true
@@ -84,10 +90,17 @@ pub proof fn past_is_fixed(before: State, after: State, now: Moment, code: Text,
   require keeps_past(before, after, now), at < now
 
   claim match (release_at(before, code, at), release_at(after, code, at)) {
-    (some((old_id, was)), some((id, it))) =>
-      id == old_id and it.prices == was.prices and end_at(after, id, at) == end_at(before, id, at)
+    (some((old_id, was)), some((id, it))) => id == old_id and it.prices == was.prices
     (none, none) => true
     else => false
+  }
+
+  claim every id: Text, old_end: Moment, ends: Moment {
+    if was_offered(before, id, code, at)
+        and is_end_at(before, id, at, old_end)
+        and is_end_at(after, id, at, ends) {
+      ends == old_end
+    }
   }
 }
 
@@ -103,4 +116,14 @@ pub proof fn starts_as_card(state: State, code: Text, now: Moment) {
   } else {
     every id: Text { not calendar.is_in_force(state, id, code, now) }
   }
+}
+
+// Likewise it has the card's end, unless the clock shows a time before some extension.
+pub proof fn ends_as_card(state: State, id: Text, release: Release, now: Moment) {
+  require state.releases.row(id) == release
+  require every ends: Moment {
+    if state.earlier_ends.row((id, ends)) is some(put_off) { put_off <= now }
+  }
+
+  claim every ends: Moment { is_end_at(state, id, now, ends) == (ends == release.ends) }
 }
