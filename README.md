@@ -34,9 +34,9 @@ Releases are kept for good, so memory and startup time keep growing. A year of d
 startup, which takes up to 50 ms for the largest that's allowed.
 
 Once the data takes three quarters of `STET_MEMORY` (by default, all that the machine or container
-has), new releases get 507, but a manager who is signed in can still withdraw one. **Give the server
-at least 512 MB.** When it's full it stops any request that needs over about 1% of its memory, and
-withdrawing a release to 5,000 branches takes about 5 MB.
+has), new releases get 507, and extensions may too, but a manager who is signed in can still
+withdraw one. **Give the server at least 512 MB.** When it's full it stops any request that needs
+over about 1% of its memory, and withdrawing a release to 5,000 branches takes about 5 MB.
 
 ## How a payment is priced
 
@@ -64,6 +64,18 @@ that much, and exactly what arrives. An amount that no payment delivers is liste
 The card expires when its release ends or one of the table's promotions starts or ends, whichever
 comes first.
 
+## Putting off a release's end
+
+`POST /releases/:id/extend` makes `ends` the release's end at all of its branches, and changes none
+of its prices or its promotions' times. The release is then shown with `extended`, which says who
+last did that and when. A refusal changes nothing:
+
+| Reply | When |
+|-|-|
+| 400, with the `field` `ends` | It's missing, out of range, or no later than the present end |
+| 409 `already_over` | The release has been withdrawn, or has ended. Schedule a new one instead |
+| 409 `overlap` | A branch has another release before the new end. The `field` is its place in the release's `branches` |
+
 ## Quotes
 
 `GET /branches/:code/quote` takes exactly one of these:
@@ -90,21 +102,24 @@ whose names read like that, and gets 404 `no_method` if none does.
 
 Pricing staff and above may add `at=TIME` (write an offset's `+` as `%2B`), and get the quote that
 the branch would have given then. A release counts from its start until just before it ended or was
-withdrawn, and if it has been withdrawn since, the reply adds `withdrawn_at`. The search goes through
-the releases in turn, and takes up to 0.2 s with 50,000 of them.
+withdrawn, and if it has been withdrawn since, the reply adds `withdrawn_at`. Its expiry goes by the
+end that the release had then, even if that has been put off since. The search goes through the
+releases in turn, and takes up to 0.2 s with 50,000 of them.
 
-A past quote agrees with the card of that moment, and nothing that's done later changes its prices,
-within two limits:
+A past quote agrees with the card of that moment, and nothing that's done later changes its prices
+or its expiry, within two limits:
 - **A clock that's set back.** Changes are dated by the server's clock, so the stretch that it
   repeats is open to change again. A withdrawal then takes away the quotes after its own time, and a
-  new release can fill a gap. If two releases count at once, the one that was scheduled first is
-  given, though the branch has offered the other since. The same goes for a fast clock that's put
-  right: a release that it withdrew counts until the time that it showed. Times before the earliest
-  that the clock goes back to aren't affected.
+  new release or an extension can fill a gap. If two releases count at once, the one that was
+  scheduled first is given, though the branch has offered the other since. The same goes for a fast
+  clock that's put right: a release that it withdrew counts, and one that it extended has its old
+  end, until the time that it showed. Times before the earliest that the clock goes back to aren't
+  affected.
 - **The instant in which a change is saved.** A change is dated to the millisecond as it's made, but
   only seen once it's on disk, usually a few milliseconds later. In between, a branch still quotes a
-  release that the record will show as withdrawn, or has no quote from one that it will show as
-  started. So the answer for an `at` in that instant can change once, when the save ends.
+  release that the record will show as withdrawn, has no quote from one that it will show as
+  started, or goes by an end that it will show as put off. So the answer for an `at` in that instant
+  can change once, when the save ends.
 
 ## Routes
 
@@ -130,6 +145,7 @@ Each role may also do what those above it in this table may.
 | `manager` | `PUT /branches/:code` | `name`, `currency`, `time_zone` |
 | | `PUT /currencies/:code` | `smallest_coin` |
 | | `POST /releases` | `draft`, `revision`, `branches`, `ends`, and `starts` unless it's now |
+| | `POST /releases/:id/extend` | `ends`. Puts off its end |
 | | `POST /releases/:id/withdraw` | Cancels it, or stops it at once |
 | `admin` | `POST /users` | `name`, `password`, `role`, and an agent's `branch` |
 | | `GET /users`, `DELETE /users/:id` | An admin may remove anyone but themselves |
@@ -153,8 +169,8 @@ an `Idempotency-Key` header.
 - An example's payment delivers its pesos, and no smaller payment does. Each amount that the table
   asks for has an example, unless no payment delivers it.
 - A card's bands, promotions and examples all come from the one release that it names. By that
-  release's table, its payments and what they deliver stay right until it expires. It only expires
-  when the release ends, or one of its promotions starts or ends.
+  release's table, its payments and what they deliver stay right until it expires. It only expires at
+  the end that the release has as it's issued, or when one of its promotions starts or ends.
 - A card's release is in force, lists the branch and is in its currency. While there's such a
   release, the branch has its card.
 - No payment within the cash delivers more than is quoted by that method, and no smaller payment
@@ -166,24 +182,30 @@ an `Idempotency-Key` header.
 - A past quote's release lists the branch and counted at that time, and one is found whenever any
   did. For the present moment that search finds the card's release, unless the clock shows a time
   before some withdrawal.
+- A past quote's expiry goes by the earliest of the release's ends that hadn't been put off by then.
+  For the present moment that's the card's, unless the clock shows a time before some extension.
 
 **Proved** of every change to the data, by any route:
-- Only a manager or an admin schedules or withdraws a release, or changes a branch. An agent never
-  changes a draft, and only an admin assigns an agent to a branch.
+- Only a manager or an admin schedules, extends or withdraws a release, or changes a branch. An agent
+  never changes a draft, and only an admin assigns an agent to a branch.
 - A release has the prices of the draft revision that it names, isn't backdated, and only changes by
-  being withdrawn. An edited draft gets a new revision, the drafts never grow past 1,000, and a
-  branch keeps its currency.
+  being extended or withdrawn. An edited draft gets a new revision, the drafts never grow past 1,000,
+  and a branch keeps its currency.
+- An extension changes only a release's end and `extended`, and never once it has ended or been
+  withdrawn. The new end is later, and reaches all of its branches in the same change.
 - A release is only scheduled with the coin that its currency has at that moment. Once a currency
   has a coin, a draft is only saved or revised with that one.
 - Only a manager or an admin sets a coin, and that changes no release, so no card's prices either.
 - A release reaches just the branches that it lists, and no branch has two at once. It leaves them
   only by being withdrawn, and then leaves them all. None of that depends on the clock being right.
-- A withdrawal is dated when it's made. No change alters which release is found for a time before
-  the change's own, or that release's table or end.
+- A withdrawal or an extension is dated when it's made. No change alters which release is found for
+  a time before the change's own, that release's table, or the end that it had at that time.
 
 **Proved** of the checks that the routes call:
 - A release is only refused a branch that doesn't exist, takes another currency or has another
   release during that time. A withdrawal is only refused if the release doesn't exist or is over.
+- An extension is refused just when the release doesn't exist or is over, the end isn't later, or
+  one of its branches has another release in the added time. A refusal changes nothing.
 - A table is only refused for its coin if its currency has another, or for a release, has none.
 - An agent may see their own branch, and no other. Only an agent is refused a past time for their
   role.
@@ -196,11 +218,12 @@ an `Idempotency-Key` header.
   ended releases off their branches, so such a release has no card if the clock goes back to it.
   A past quote still finds it.
 - "Every payment" means every multiple of the table's coin. A release that was scheduled before its
-  currency's coin was set or changed keeps its own, and isn't checked for payments in between.
+  currency's coin was set or changed keeps its own, even if it's extended, and isn't checked for
+  payments in between.
 - They take the library's word for who the caller is, and for how rows are stored.
 - They cover the values that are worked out and saved. That a route passes on the branch, times,
   amount, coin and revision that it was sent, and replies with what was worked out, is only tested.
-  So is that a valid request gets past every check.
+  So is that a valid request gets past every check, and whose name is on a change.
 
 **Checked as it runs,** and tested:
 - At every change: that no new table has two methods whose names read alike, and that each new time
@@ -215,11 +238,12 @@ an `Idempotency-Key` header.
 - Which method names read alike, and so which ones `method` keeps. That a refusal lists all of a
   table's steps, and which promotion is named when several deliver the same.
 - Reading and writing JSON, the printed pages and local times.
-- What happens in races, crashes and disk failures. Generated schedules, withdrawals, changes of
-  coin, days, fast clocks and power cuts are compared with a plain list of releases. Each quote along
-  the way is asked for again at the end, as of its own time.
+- What happens in races, crashes and disk failures. Generated schedules, extensions, withdrawals,
+  changes of coin, days, fast clocks and power cuts are compared with a plain list of releases. Each
+  quote along the way is asked for again at the end, as of its own time.
 - That a store from before currencies had coins opens, and serves the same prices, and that a
-  release which was withdrawn before there were quotes is found for a past time.
+  release which was withdrawn before there were quotes is found for a past time. That one to
+  5,000 branches from before there were extensions can be extended: test/older_store.py.
 - The largest table and release that the server allows, which test/run.py sends to the built one.
 - That a manager can withdraw a release when memory is full: test/full_store.py, and for the largest
   release slow/full_store_largest.py, which the gate doesn't run. **A full disk is untried.** The
