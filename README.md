@@ -156,74 +156,76 @@ an `Idempotency-Key` header.
 
 ## What's proved, and what isn't
 
-**Proved,** for every table, payment and moment:
+**Proved about prices,** for every table, payment and moment:
 - Under a table that's accepted, paying more never delivers less by the same method. Only such
   tables can be saved or released.
-- A table that's refused for backward steps has one. Each pair of payments that's shown delivers
-  what's shown from its `since` up to its `until`, which is when one of the method's promotions next
-  starts or ends. That pair doesn't step backward any earlier.
+- A table that's refused for backward steps really has one. Each pair of payments that's shown
+  delivers what's shown from `since` up to `until`, and doesn't step backward any earlier. `until`
+  is when one of the method's promotions next starts or ends.
 - What a payment delivers follows the formula above. A promotion never lowers it, and a fee never
   takes the whole payment.
-- The fee, rate and bonus beside an example or a step are those of the payment's band, with the
-  promotion that's named, if any. That promotion applies, and the working adds up to what arrives.
+- The fee, rate and bonus shown beside a payment add up to what arrives. They're those of its band,
+  and of any promotion that's named, which does apply to it.
 - An example's payment delivers its pesos, and no smaller payment does. Each amount that the table
   asks for has an example, unless no payment delivers it.
-- A card's bands, promotions and examples all come from the one release that it names. By that
-  release's table, its payments and what they deliver stay right until it expires. It only expires at
-  the end that the release has as it's issued, or when one of its promotions starts or ends.
-- A card's release is in force, lists the branch and is in its currency. While there's such a
-  release, the branch has its card.
-- No payment within the cash delivers more than is quoted by that method, and no smaller payment
-  delivers as much. A quote for pesos is the smallest payment that delivers them. Each method's
-  working, `change`, `at_limit`, `reason` and `nearest` are as described above, and so is `best`.
-  A payment that delivers nothing is never quoted.
-- All of a quote comes from the one release that it names. For the present, that's the card's
-  release, with the card's expiry.
-- A past quote's release lists the branch and counted at that time, and one is found whenever any
-  did. For the present moment that search finds the card's release, unless the clock shows a time
-  before some withdrawal.
-- A past quote's expiry goes by the earliest of the release's ends that hadn't been put off by then.
-  For the present moment that's the card's, unless the clock shows a time before some extension.
+- A quote for pesos is the smallest payment that delivers them. For cash, no payment within it
+  delivers more by that method, and no smaller payment delivers as much.
+- A payment that delivers nothing is never quoted. `change`, `at_limit`, `reason`, `nearest` and
+  `best` are as "Quotes" describes.
 
-**Proved** of every change to the data, by any route:
-- Only a manager or an admin schedules, extends or withdraws a release, or changes a branch. An agent
-  never changes a draft, and only an admin assigns an agent to a branch.
-- A release has the prices of the draft revision that it names, isn't backdated, and only changes by
-  being extended or withdrawn. An edited draft gets a new revision, the drafts never grow past 1,000,
-  and a branch keeps its currency.
-- An extension changes only a release's end and `extended`, and never once it has ended or been
-  withdrawn. The new end is later, and reaches all of its branches in the same change.
+**Proved about where a card or a quote comes from:**
+- All of a card or a quote comes from the one release that it names.
+- A branch has a card just when a release that lists it is in force. The card is from that release,
+  and in the branch's currency.
+- A card's prices and examples stay right for its release until it expires. It only expires when a
+  promotion starts or ends, or at the release's end as that stood when the card was issued.
+- A quote for the present has the card's release and expiry.
+- A past quote comes from a release that the branch had at that time, and one is found if it had any.
+- A past quote's expiry goes by the end that its release had at that time. If the release has since
+  been withdrawn, finding that end is proved, but working out the expiry from it is only tested.
+- Looking up the present as a past time finds the card's release and its end, unless the clock has
+  gone back to before a withdrawal or an extension.
+
+**Proved of every change to the data,** by any route:
+- Only a manager or an admin schedules, extends or withdraws a release, sets a coin or changes a
+  branch. An agent never changes a draft, and only an admin assigns an agent to a branch.
+- An edited draft gets a new revision, and the drafts never grow past 1,000.
+- A branch keeps its currency.
+- A release has the prices of the draft revision that it names, and only changes by being extended
+  or withdrawn.
+- An extension makes the end later at all of the release's branches at once, and changes nothing
+  else in it but `extended`. A release that has ended or been withdrawn is never extended.
 - A release is only scheduled with the coin that its currency has at that moment. Once a currency
   has a coin, a draft is only saved or revised with that one.
-- Only a manager or an admin sets a coin, and that changes no release, so no card's prices either.
+- Setting a coin changes no release, and so no card's prices.
 - A release reaches just the branches that it lists, and no branch has two at once. It leaves them
   only by being withdrawn, and then leaves them all. None of that depends on the clock being right.
-- A withdrawal or an extension is dated when it's made. No change alters which release is found for
-  a time before the change's own, that release's table, or the end that it had at that time.
+- No release, extension or withdrawal is backdated.
+- No change rewrites the past: for any earlier time, a branch still has the same release, with the
+  same table and the same end. "Earlier" is by the server's clock, as "A past time" explains.
 
-**Proved** of the checks that the routes call:
+**Proved of the checks that the routes call:**
 - A release is only refused a branch that doesn't exist, takes another currency or has another
-  release during that time. A withdrawal is only refused if the release doesn't exist or is over.
+  release during that time.
+- A withdrawal is only refused if the release doesn't exist or is over.
 - An extension is refused just when the release doesn't exist or is over, the end isn't later, or
   one of its branches has another release in the added time. A refusal changes nothing.
 - A table is only refused for its coin if its currency has another, or for a release, has none.
-- An agent may see their own branch, and no other. Only an agent is refused a past time for their
-  role.
-- The withdrawal route always asks the store to let it through when full. Whether the store then
-  does is only tested.
+- An agent may see their own branch, and no other. Everyone but an agent may ask about a past time.
+- The withdrawal route always asks the store to let it through when full.
 
 **Where the proofs stop:**
-- The proofs about a branch's releases start from an empty store, and follow each change. They don't
-  cover a store that an earlier version saved, which isn't checked at startup. Those versions took
-  ended releases off their branches, so such a release has no card if the clock goes back to it.
-  A past quote still finds it.
-- "Every payment" means every multiple of the table's coin. A release that was scheduled before its
-  currency's coin was set or changed keeps its own, even if it's extended, and isn't checked for
-  payments in between.
-- They take the library's word for who the caller is, and for how rows are stored.
-- They cover the values that are worked out and saved. That a route passes on the branch, times,
-  amount, coin and revision that it was sent, and replies with what was worked out, is only tested.
-  So is that a valid request gets past every check, and whose name is on a change.
+- **A request that passes those checks can still fail.** The store may refuse any change when memory
+  or the disk is full, even a withdrawal. That a valid request gets through is only tested.
+- **The routes' own work is only tested.** That's passing on the branch, times, amount, coin and
+  revision that were sent, checking who may read, naming who made a change, and writing the reply.
+- **"Every payment" means every multiple of the table's coin.** A release keeps its coin when its
+  currency's is set or changed, even if it's then extended. Payments in between aren't checked, and
+  may step backward.
+- **Data that an earlier version saved isn't covered** by the proofs about which release a branch
+  has, and that isn't checked at startup. Some of those versions took ended releases off their
+  branches, so such a release has no card if the clock goes back to it. A past quote still finds it.
+- **The server library is trusted** for who the caller is, and for how data is stored.
 
 **Checked as it runs,** and tested:
 - At every change: that no new table has two methods whose names read alike, and that each new time
@@ -245,6 +247,7 @@ an `Idempotency-Key` header.
   release which was withdrawn before there were quotes is found for a past time. That one to
   5,000 branches from before there were extensions can be extended: test/older_store.py.
 - The largest table and release that the server allows, which test/run.py sends to the built one.
-- That a manager can withdraw a release when memory is full: test/full_store.py, and for the largest
-  release slow/full_store_largest.py, which the gate doesn't run. **A full disk is untried.** The
+- That a manager can withdraw a release when memory is full and nobody else is calling:
+  test/full_store.py, and for the largest release slow/full_store_largest.py, which the gate doesn't
+  run. While cards are being fetched it can fail (REVIEWS.md). **A full disk is untried.** The
   store keeps about 1 MB of it in reserve, which the simulated disk never lets it use.
