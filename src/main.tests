@@ -888,6 +888,13 @@ test "a table that's sent while its coin changes is either saved whole or refuse
   })
 }
 
+// A real password hash matches nothing in a scene, so this adds another admin for it.
+fn with_older_store(header: [u8], journal: [u8], scene: fn(TestClient)) {
+  settings = ["ADMIN_NAME=lea", "ADMIN_PASSWORD=lea password"]
+  files = [("data/state.0", header), ("data/state.1", journal)]
+  scenarios.run(main, settings: settings, files: files, () => scene(log_in("lea")))
+}
+
 // The last build without coins saved this store, with the fives table in force at Deira until
 // 9 March. prices.json is from the card that it served.
 const old_header: [u8] = embed "../test/before_coins/state.0"
@@ -895,11 +902,7 @@ const old_journal: [u8] = embed "../test/before_coins/state.1"
 const old_prices: Str = embed "../test/before_coins/prices.json"
 
 test "a release from before currencies had coins runs on, and can be withdrawn" {
-  // A real password hash matches nothing in a scene, so this adds another admin.
-  settings = ["ADMIN_NAME=lea", "ADMIN_PASSWORD=lea password"]
-  files = [("data/state.0", old_header), ("data/state.1", old_journal)]
-  scenarios.run(main, settings: settings, files: files, () => {
-    admin = log_in("lea")
+  with_older_store(old_header, old_journal, admin => {
     card = admin.get("/branches/deira/card")
     expect card.json_at("prices") == old_prices.trim()
     expect admin.get("/branches/deira/card.html").contains(coin_line("AED 5"))
@@ -1306,10 +1309,7 @@ const unquoted_header: [u8] = embed "../test/before_quotes/state.0"
 const unquoted_journal: [u8] = embed "../test/before_quotes/state.1"
 
 test "a release that was withdrawn before there were quotes is found for a past time" {
-  settings = ["ADMIN_NAME=lea", "ADMIN_PASSWORD=lea password"]
-  files = [("data/state.0", unquoted_header), ("data/state.1", unquoted_journal)]
-  scenarios.run(main, settings: settings, files: files, () => {
-    admin = log_in("lea")
+  with_older_store(unquoted_header, unquoted_journal, admin => {
     for second in ["05.061", "07.063"] {
       reply = ask_at(admin, "2027-01-08T16:25:{second}Z")
       expect reply.text_at("release") == admin.get("/releases").text_at("items.0.id")
@@ -1446,6 +1446,49 @@ test "an extended release keeps its prices, whatever has become of its draft and
     expect quote.json_at("methods.0.quote.delivers") == "15094.00"
     expect quote.json_at("methods.0.quote.rate") == "15.300000"
     expect quote.json_at("methods.1.quote.payment") == "999.750"
+  })
+}
+
+// AED 500 delivers less than AED 499.75 does, but not less than AED 495.
+const coarse_table = """
+  \{"name":"Coarse","currency":"AED","smallest_coin":5,"methods":[
+    \{"name":"Cash pickup","max_payment":5000,
+     "bands":[\{"from":50,"fee":15,"rate":15.2},\{"from":500,"fee":20,"rate":15.2}]}]}
+  """
+
+test "a release isn't extended while its currency has another coin, but runs on until withdrawn" {
+  with_server(() => {
+    office = open_office()
+    manager = office.manager
+    expect set_coin(manager, "AED", "5").status() == 200
+    id = schedule(manager, office.draft(coarse_table), none, 2, ["deira", "satwa"]).text_at("id")
+    prices = office.agent.get("/branches/deira/card").json_at("prices")
+    expect set_coin(manager, "AED", "0.25").status() == 200
+
+    next_year = "2028-03-02T00:00:00Z"
+    refusal = extend(manager, id, next_year)
+    expect refusal.status() == 409 and refusal.text_at("error") == "wrong_coin"
+    expect not manager.get("/releases/{id}").contains("extended")
+    for code in ["deira", "satwa"] {
+      card = manager.get("/branches/{code}/card")
+      expect card.json_at("prices") == prices and card.text_at("expires_at") == midnight(2)
+    }
+
+    expect set_coin(manager, "AED", "5").status() == 200
+    expect extend(manager, id, next_year).status() == 200
+    expect set_coin(manager, "AED", "0.25").status() == 200
+    expect manager.post("/releases/{id}/withdraw", "").status() == 200
+  })
+}
+
+test "a release from before currencies had coins is only extended once its coin is set" {
+  with_older_store(old_header, old_journal, admin => {
+    id = admin.get("/branches/deira/card").text_at("release")
+    refusal = extend(admin, id, midnight(20))
+    expect refusal.status() == 409 and refusal.text_at("error") == "no_coin"
+
+    expect set_coin(admin, "AED", "5").status() == 201
+    expect extend(admin, id, midnight(20)).status() == 200
   })
 }
 
