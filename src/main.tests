@@ -642,6 +642,8 @@ fn check_against_list(actions: [Action]) {
           expect reply.status() == 400
         } else if any_holds(bookings, booking.codes, booking.ends, ends) {
           expect reply.text_at("error") == "overlap"
+        } else if booking.coin != coin {
+          expect reply.text_at("error") == "wrong_coin"
         } else {
           expect reply.status() == 200
           bookings[index].ends = ends
@@ -1426,7 +1428,7 @@ test "a manager puts off a release's end, and its cards, quotes and slips run un
   })
 }
 
-test "an extended release keeps its prices, whatever has become of its draft and its coin" {
+test "an extended release keeps its prices, whatever becomes of its draft and its coin" {
   with_server(() => {
     (office, id) = office_in_march()
     draft = office.pricer.get("/releases/{id}").text_at("draft")
@@ -1435,12 +1437,13 @@ test "an extended release keeps its prices, whatever has become of its draft and
     expect office.pricer.put("/drafts/{draft}?revision=1", revised).status() == 200
     wait_past(dubai("03-03 12:00"))
     expect office.pricer.delete("/drafts/{draft}").status() == 204
+
+    wait_past(dubai("03-07 12:00"))
+    expect extend(office.manager, id, dubai("03-10 00:00")).status() == 200
     if each(false, true) {
       expect set_coin(office.manager, "AED", "0.5").status() == 200
     }
 
-    wait_past(dubai("03-07 12:00"))
-    expect extend(office.manager, id, dubai("03-10 00:00")).status() == 200
     wait_past(dubai("03-09 12:00"))
     quote = ask(office.agent, "cash=1000")
     expect quote.json_at("methods.0.quote.delivers") == "15094.00"
@@ -1628,6 +1631,22 @@ test "of an extension and a new release that want the same day at once, only one
 
     expect statuses == [200, 409] or statuses == [409, 201]
     expect office.expiry() == "{if statuses[0] == 200 { 7 } else { 5 }} Mar 2027 04:00 (UTC+04:00)"
+  })
+}
+
+test "an extension that's sent while its coin changes is either saved whole or refused" {
+  with_server(() => {
+    office = open_office()
+    id = schedule(office.manager, office.draft(sample_table), none, 5, ["deira", "satwa"])
+      .text_at("id")
+    replies = simulate(only: [], () => tasks.map_index(2, i => match i {
+      0 => extend(office.manager, id, midnight(7))
+      else => set_coin(office.admin, "AED", "0.5")
+    }))
+
+    is_saved = replies[0].status() == 200
+    expect replies[1].status() == 200 and (is_saved or replies[0].text_at("error") == "wrong_coin")
+    expect office.expiry() == "{if is_saved { 7 } else { 5 }} Mar 2027 04:00 (UTC+04:00)"
   })
 }
 

@@ -41,6 +41,9 @@ pub data Release {
   extended: Signature? = none,  // the last time that its end was put off
 } where starts < ends
 
+// Whether a change gives the release's table more time: it's new, or has another end.
+fn Release.is_offered_anew(self, was: Release?) -> Bool { was?.ends != @ends }
+
 fn Release.has_writable_times(self) -> Bool {
   times.is_writable(@starts) and times.is_writable(@ends) and @prices.table.has_writable_times()
 }
@@ -134,11 +137,13 @@ pub State is saved_state.Stored {
     is_released_in_coin = releases.all_changes(before.releases, (_, was, now) => {
       release = now else return true
       table = release.prices.table
-      was is not none or coins.get(table.currency) == table.smallest_coin
+      not release.is_offered_anew(was) or coins.get(table.currency) == table.smallest_coin
     })
 
-    kept_released_in_coin =
-      tx.keeps_rule("a release is scheduled with its currency's coin", is_released_in_coin)
+    kept_released_in_coin = tx.keeps_rule(
+      "a release is scheduled or extended with its currency's coin",
+      is_released_in_coin,
+    )
     proved require kept_released_in_coin
 
     // A store that was over the limit before there was one can still shrink.
@@ -151,12 +156,12 @@ pub State is saved_state.Stored {
       it => it.prices,
       it => it.table.has_distinct_methods(),
     )
-      and releases.all_new_values(
-        before.releases,
-        it => it.prices,
-        it => it.table.has_distinct_methods(),
-      )
-    tx.guard_rule("no new table has two methods that read alike", are_distinct)
+      and releases.all_changes(before.releases, (_, was, now) => {
+        release = now else return true
+        not release.is_offered_anew(was) or release.prices.table.has_distinct_methods()
+      })
+
+    tx.guard_rule("no new or extended table has two methods that read alike", are_distinct)
 
     are_writable = drafts.all_new_values(
       before.drafts,
@@ -165,9 +170,8 @@ pub State is saved_state.Stored {
     )
       and releases.all_changes(before.releases, (_, was, now) => {
         release = now else return true
-        was is not none or release.has_writable_times()
+        not release.is_offered_anew(was) or release.has_writable_times()
       })
-      and releases.all_new_values(before.releases, it => it.ends, ends => times.is_writable(ends))
 
     tx.guard_rule("every new time can be written in RFC 3339", are_writable)
 

@@ -125,14 +125,15 @@ test "a draft is saved with its currency's coin, if there is one" {
   expect broken_rule_from(before, :pricing, state => state.drafts.put(id, draft)) is none
 }
 
-test "a release is scheduled with its currency's coin" {
+test "a release is scheduled or extended with its currency's coin" {
+  rule = "a release is scheduled or extended with its currency's coin"
   var before = sample_state()
   before.coins.put("USD", 1)
   before.coins.remove("AED")
   if each(false, true) { before.coins.put("AED", each(0.25, 5)) }
 
-  expect broken_rule_from(before, :manager, state => add_release(edit state, "s", 20, 30))
-    == "a release is scheduled with its currency's coin"
+  expect broken_rule_from(before, :manager, state => add_release(edit state, "s", 20, 30)) == rule
+  expect broken_rule_from(before, :manager, state => extend(edit state)) == rule
   expect broken_rule_from(before, :manager, state => withdraw(edit state)) is none
 }
 
@@ -147,8 +148,8 @@ test "the drafts never grow past their limit" {
     == if count < 1_000 { none } else { some("the drafts never grow past their limit") }
 }
 
-test "no new table has two methods that read alike" {
-  rule = "no new table has two methods that read alike"
+test "no new or extended table has two methods that read alike" {
+  rule = "no new or extended table has two methods that read alike"
   table = sample_prices("March").table
   methods = table.methods + [Method { ..table.methods[0], name: "B ank" }]
   :sound(prices) = steps.judge(PriceTable { ..table, methods }) else panic("it has no steps")
@@ -163,8 +164,9 @@ test "no new table has two methods that read alike" {
     _ = state.releases.update("s", it => { it.prices = prices })
   }) == rule
 
-  // If it was released already, it can still be withdrawn.
+  // If it was released already, it can't be extended, but can still be withdrawn.
   _ = before.releases.update("r", it => { it.prices = prices })
+  expect broken_rule_from(before, :manager, state => extend(edit state)) == rule
   expect broken_rule_from(before, :manager, state => withdraw(edit state)) is none
 }
 
@@ -189,8 +191,9 @@ test "every new time can be written in RFC 3339" {
     _ = state.releases.update("s", it => { it.prices = prices })
   }) == rule
 
-  // If it was released already, it can still be withdrawn.
+  // If it was released already, it can't be extended, but can still be withdrawn.
   _ = before.releases.update("r", it => { it.prices = prices })
+  expect broken_rule_from(before, :manager, state => extend(edit state)) == rule
   expect broken_rule_from(before, :manager, state => withdraw(edit state)) is none
 }
 
