@@ -1,15 +1,7 @@
 # Notes
 
 ## Open questions
-- **Should an extension be refused if it would run into another release?** The ticket lists no such
-  refusal, but rule 8 needs one. Here it gets 409 `overlap`, and no branch gets the new end.
-- **Can a release that has already ended be extended?** Here it gets 409 `already_over`, since it
-  would fill in quotes for a time when the branch had no card, against rules 13 and 14.
-- **Which expiry does a quote for a time before an extension have?** Here the one that the card had
-  then, by rule 13, and not the new end.
-- **Can a release be extended once its currency has another coin?** Here it can, since rule 10 is
-  about scheduling, and a scheduled release runs on with its own coin. But a second release of the
-  same table would get `wrong_coin`, and payments between its coins stay unchecked for longer.
+None.
 
 ## Rules that must always hold
 1. I never pay more and have less arrive by the same method, whichever promotions are running.
@@ -23,8 +15,9 @@
 8. My branch never has two releases at once.
 9. Only a manager or an admin sets a coin, and doing so never changes the cards of a release that's
    already scheduled.
-10. A release is only scheduled with the coin that its currency has at that moment, so its check and
-    its examples cover every payment that I can hand over.
+10. A release is only scheduled or extended with a table that could be released at that moment. It
+    has the coin that its currency has then, so its check and its examples cover every payment that
+    I can hand over.
 11. On a server with 512 MB or more, I can withdraw a release even when the store is full.
 12. No payment within my cash delivers more than I'm quoted by that method, and no smaller payment
     delivers as much.
@@ -58,7 +51,8 @@
 - Two methods are the same only when their names read alike.
 - A table's methods need names that differ in a letter, an accent, a number, a currency sign or a
   "+". Case and forms such as full-width letters don't count. A saved draft that breaks this can't
-  be released until it's revised. A release that breaks it runs on until it ends or is withdrawn.
+  be released until it's revised. A release that breaks it runs on until it ends or is withdrawn,
+  but can't be extended.
 - A release has 1 to 5,000 branches, which all take its table's currency. It can't start in the past
   or overlap another at the same branch. To replace one early, withdraw it first.
 - A release's end can be put off any number of times, even before it starts, and whatever has become

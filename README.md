@@ -75,6 +75,7 @@ last did that and when. A refusal changes nothing:
 | 400, with the `field` `ends` | It's missing, out of range, or no later than the present end |
 | 409 `already_over` | The release has been withdrawn, or has ended. Schedule a new one instead |
 | 409 `overlap` | A branch has another release before the new end. The `field` is its place in the release's `branches` |
+| 409 `wrong_coin` or `no_coin`, or 400 | A new release of its table would get that today, as for a method that's listed twice. It runs on until its end, and can still be withdrawn |
 
 ## Quotes
 
@@ -195,8 +196,8 @@ an `Idempotency-Key` header.
   or withdrawn.
 - An extension makes the end later at all of the release's branches at once, and changes nothing
   else in it but `extended`. A release that has ended or been withdrawn is never extended.
-- A release is only scheduled with the coin that its currency has at that moment. Once a currency
-  has a coin, a draft is only saved or revised with that one.
+- A release is only scheduled or extended with the coin that its currency has at that moment. Once
+  a currency has a coin, a draft is only saved or revised with that one.
 - Setting a coin changes no release, and so no card's prices.
 - A release reaches just the branches that it lists, and no branch has two at once. It leaves them
   only by being withdrawn, and then leaves them all. None of that depends on the clock being right.
@@ -208,9 +209,11 @@ an `Idempotency-Key` header.
 - A release is only refused a branch that doesn't exist, takes another currency or has another
   release during that time.
 - A withdrawal is only refused if the release doesn't exist or is over.
-- An extension is refused just when the release doesn't exist or is over, the end isn't later, or
-  one of its branches has another release in the added time. A refusal changes nothing.
-- A table is only refused for its coin if its currency has another, or for a release, has none.
+- Apart from the checks on its table, an extension is refused just when the release doesn't exist
+  or is over, the end isn't later, or one of its branches has another release in the added time.
+  Those refusals change nothing. That one for its table changes nothing is only tested.
+- A table is only refused for its coin if its currency has another, or for a release or an
+  extension, has none.
 - An agent may see their own branch, and no other. Everyone but an agent may ask about a past time.
 - The withdrawal route always asks the store to let it through when full.
 
@@ -220,16 +223,17 @@ an `Idempotency-Key` header.
 - **The routes' own work is only tested.** That's passing on the branch, times, amount, coin and
   revision that were sent, checking who may read, naming who made a change, and writing the reply.
 - **"Every payment" means every multiple of the table's coin.** A release keeps its coin when its
-  currency's is set or changed, even if it's then extended. Payments in between aren't checked, and
-  may step backward.
+  currency's is set or changed, until the end that it had then. Payments in between aren't checked,
+  and may step backward.
 - **Data that an earlier version saved isn't covered** by the proofs about which release a branch
   has, and that isn't checked at startup. Some of those versions took ended releases off their
   branches, so such a release has no card if the clock goes back to it. A past quote still finds it.
 - **The server library is trusted** for who the caller is, and for how data is stored.
 
 **Checked as it runs,** and tested:
-- At every change: that no new table has two methods whose names read alike, and that each new time
-  can be written in RFC 3339. The proved rules about changes are checked there too.
+- At every change: that no table is saved, released or extended with two methods whose names read
+  alike, or with a time that can't be written in RFC 3339. The proved rules about changes are
+  checked there too.
 - For every card, and every quote for the present: that its release hasn't ended or been withdrawn.
 
 **Only tested:**

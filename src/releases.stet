@@ -10,7 +10,7 @@ import ./currencies
 import ./names { BranchCode }
 import ./paging { Page, Wanted }
 import ./prices { PriceTable }
-import ./state { database, Release, Signature }
+import ./state { database, Release, Signature, State }
 import ./times { Time }
 
 pub fn add_routes(edit router: http.Router<Text>) {
@@ -87,13 +87,20 @@ fn schedule(manager: Manager, request: Request, plan: Plan) -> Response {
       scheduled: sign(tx),
     }
 
-    release.prices.table.check_as_new()  // The draft may be older than one of those checks.
-    currencies.check_for_release(state, release.prices.table)
+    check_releasable(state, release.prices.table)
 
     id = tx.new_id()
     calendar.publish(edit state, id, release)
     http.json_of(201, ReleaseReply(id, release))
   })
+}
+
+// A saved table may be older than its currency's coin, or than one of the checks on a new table.
+fn check_releasable(state: State, table: PriceTable) {
+  claim if succeeds { state.coins.row(table.currency) == table.smallest_coin }
+
+  table.check_as_new()
+  currencies.check_for_release(state, table)
 }
 
 data Extension is Json { ends: Time }
@@ -109,6 +116,7 @@ fn extend(manager: Manager, request: Request, id: Str, body: http.Later<Extensio
   database.write(request, manager.caller, (state, tx) => {
     access.check_role(tx, :manager)
     release = calendar.extend(edit state, id, ends, sign(tx))
+    check_releasable(state, release.prices.table)  // A refusal drops the whole change.
     http.json_of(200, ReleaseReply(id, release))
   })
 }
