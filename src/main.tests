@@ -418,6 +418,27 @@ test "releases may touch but not overlap, until one is withdrawn" {
   })
 }
 
+test "a withdrawal that names a branch or a time is refused, and not made whole and at once" {
+  with_server(() => {
+    office = open_office()
+    (manager, draft) = (office.manager, office.draft(sample_table))
+    id = schedule(manager, draft, none, 9, ["deira", "satwa"]).text_at("id")
+    path = "/releases/{id}/withdraw"
+    for body in [`{"branches": ["deira"], "at": "2029-01-01T00:00:00Z"}`, `[]`, `{`] {
+      expect manager.post(path, body).status() == 400
+    }
+
+    expect manager.post("{path}?branches=deira", "").status() == 400
+    expect office.expiry() == "9 Mar 2027 04:00 (UTC+04:00)"
+    expect not manager.get("/releases/{id}").contains("withdrawn")
+
+    expect manager.post(path, `{}`).status() == 200
+    expect office.expiry() == "no_release"
+    next = schedule(manager, draft, none, 9).text_at("id")
+    expect manager.post("/releases/{next}/withdraw", "").status() == 200
+  })
+}
+
 test "of two overlapping releases that are sent together, only one is scheduled" {
   with_server(() => {
     office = open_office()
