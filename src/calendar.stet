@@ -235,6 +235,7 @@ pub fn extend(edit state: State, id: Str, ends: Moment, signature: Signature) ->
 // Takes a release off all of its branches' calendars, and returns it as it now is.
 pub fn withdraw(edit state: State, id: Str, signature: Signature) -> Release {
   claim if is_valid(old state) { is_valid(state) }
+  claim if fails { identical(state, old state) }
   claim succeeds
     == ((old state).releases.row(id) is some(was)
       and was.withdrawn is none

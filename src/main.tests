@@ -439,6 +439,48 @@ test "a withdrawal that names a branch or a time is refused, and not made whole 
   })
 }
 
+type Carrier = query | query_name | json_field | form_field | json_value | plain_text
+type Word = Text where it.size <= 40
+
+test "a withdrawal that says anything more gets 400, and changes nothing" (
+  sent: [(Carrier, Word, Word)],
+) {
+  with_server(() => {
+    manager = office_with(sample_table).manager
+    id = manager.get("/releases").text_at("items.0.id")
+    (path, before) = ("/releases/{id}/withdraw", manager.get("/releases/{id}").body)
+    for (carrier, name, value) in sent {
+      pair = "{name.percent_encode()}={value.percent_encode()}"
+      reply = match carrier {
+        :query => manager.post("{path}?{pair}", `{}`)
+        :query_name => manager.post("{path}?n{name.percent_encode()}", "")
+        :json_field => manager.post(path, json.object().put(name, value).finish())
+        :form_field => manager.post(path, pair, :form)
+        :json_value => manager.post(path, json.quote(value))
+        :plain_text => manager.post(path, "\{}{name}.", :text)
+      }
+
+      expect reply.status() == 400
+    }
+
+    for body in [`null`, `{"at":null}`, `{}{}`, " "] {
+      expect manager.post(path, body).status() == 400
+    }
+
+    expect manager.get("/releases/{id}").body == before
+    expect manager.get("/branches/deira/card").text_at("release") == id
+  })
+}
+
+test "a withdrawal that says nothing is made, however that's written" {
+  with_server(() => {
+    manager = office_with(sample_table).manager
+    id = manager.get("/releases").text_at("items.0.id")
+    path = "/releases/{id}/withdraw{each("", "?")}"
+    expect manager.post(path, each("", `{}`, " \{ }\n"), each(:json, :form, :text)).status() == 200
+  })
+}
+
 test "of two overlapping releases that are sent together, only one is scheduled" {
   with_server(() => {
     office = open_office()
