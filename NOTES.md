@@ -26,6 +26,7 @@ None.
     of this and of rule 13, for a clock that's set back and the instant in which a change is saved.
 15. Only a manager or an admin puts off a release's end, and that never changes its table.
 16. A release's new end reaches all of its branches, or nothing changes.
+17. A withdrawal that's refused changes nothing.
 
 ## Other rules
 - A band is chosen by the whole payment that's handed over, and the fee comes out of that.

@@ -147,7 +147,7 @@ Each role may also do what those above it in this table may.
 | | `PUT /currencies/:code` | `smallest_coin` |
 | | `POST /releases` | `draft`, `revision`, `branches`, `ends`, and `starts` unless it's now |
 | | `POST /releases/:id/extend` | `ends`. Puts off its end |
-| | `POST /releases/:id/withdraw` | Cancels it, or stops it at once |
+| | `POST /releases/:id/withdraw` | Cancels it, or stops it at once, at all of its branches. Any query parameter, or a body but an empty one or `{}`, gets 400 |
 | `admin` | `POST /users` | `name`, `password`, `role`, and an agent's `branch` |
 | | `GET /users`, `DELETE /users/:id` | An admin may remove anyone but themselves |
 
@@ -208,7 +208,8 @@ an `Idempotency-Key` header.
 **Proved of the checks that the routes call:**
 - A release is only refused a branch that doesn't exist, takes another currency or has another
   release during that time.
-- A withdrawal is only refused if the release doesn't exist or is over.
+- A withdrawal that has no query or body is only refused if the release doesn't exist or is over,
+  and then changes nothing. Refusing a query or a body is only tested.
 - Apart from the checks on its table, an extension is refused just when the release doesn't exist
   or is over, the end isn't later, or one of its branches has another release in the added time.
   Those refusals change nothing. That one for its table changes nothing is only tested.

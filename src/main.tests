@@ -1772,7 +1772,10 @@ test "an agent can't tell that there's a draft, another branch or another branch
     )
 
     id = made.text_at(if secret == "branch" { "code" } else { "id" })
-    for outsider in [office.agent, anonymous()] { _ = extend(outsider, id, midnight(12)) }
+    for outsider in [office.agent, anonymous()] {
+      _ = extend(outsider, id, midnight(12))
+      _ = outsider.post("/releases/{id}/withdraw", "")
+    }
 
     for code in ["deira", "satwa", "karama"] {
       worlds.also_get(["/branches/{code}/card", "/branches/{code}/card.html"])

@@ -121,9 +121,14 @@ fn extend(manager: Manager, request: Request, id: Str, body: http.Later<Extensio
   })
 }
 
-fn withdraw(manager: Manager, request: Request, id: Str) -> Response {
+fn withdraw(manager: Manager, request: Request, id: Str, body: http.Body) -> Response {
   // No test would miss that call, since a full store also lets a withdrawal through as a removal.
   claim before calendar.withdraw(_, _, _) { Tx.allow_when_full called }
+
+  // It's whole and final, so one that may have been meant to do less mustn't go through.
+  query = request.target().cut('?').1 else ""
+  error.check(query.is_empty(), "A withdrawal takes no query parameters.")
+  error.check(says_nothing(body.bytes), "A withdrawal takes no body but an empty one or \{}.")
 
   database.write(request, manager.caller, (state, tx) => {
     access.check_role(tx, :manager)
@@ -132,6 +137,10 @@ fn withdraw(manager: Manager, request: Request, id: Str) -> Response {
     release = calendar.withdraw(edit state, id, sign(tx))
     http.json_of(200, ReleaseReply(id, release))
   })
+}
+
+fn says_nothing(body: [u8]) -> Bool {
+  body.is_empty() or body.trim().strip_prefix("\{")?.trim() == "}".bytes
 }
 
 fn sign(tx: Tx) -> Signature {
