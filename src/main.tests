@@ -1260,6 +1260,19 @@ test "a slip shows each method's working and change, and says when its limit is 
   })
 }
 
+test "a slip for one method doesn't call it the best" {
+  with_server(() => {
+    agent = office_with(sample_table).agent
+    worse = slip(agent, "cash=1000&method=Bank+deposit")
+    expect worse.contains("AED 999.75") and worse.contains("₱15,021.25")
+    expect not worse.contains("Best for you")
+    expect not slip(agent, "pesos=10000&method=Cash+pickup").contains("Best for you")
+
+    expect slip(agent, "cash=1000").contains("Best for you: Cash pickup")
+    expect ask(agent, "cash=1000&method=Bank+deposit").text_at("best") == "Bank deposit"
+  })
+}
+
 test "a slip says why there's no quote, and gives the nearest one" {
   with_server(() => {
     agent = office_with(sample_table).agent
