@@ -1273,6 +1273,26 @@ test "a slip for one method doesn't call it the best" {
   })
 }
 
+type Tens = Int where 1 <= it <= 600
+type Choice = Int where 0 <= it <= 1
+
+test "a slip only calls a method the best if none on the card is better" (
+  questions: [(Bool, Tens, Choice?)],
+) {
+  with_server(() => {
+    agent = office_with(sample_table).agent
+    card = agent.get("/branches/deira/card")
+    for (is_cash, tens, choice) in questions {
+      amount = if is_cash { "cash={10 * tens}" } else { "pesos={150 * tens}" }
+      method = choice.map(i => "&method={card.text_at("prices.methods.{i}.name").percent_encode()}")
+      praised = slip(agent, amount + (method else "")).cut_text("Best for you: ").1 else continue
+
+      // A quote without `method` is proved to compare them all.
+      expect praised.starts_with("{ask(agent, amount).text_at("best")} |")
+    }
+  })
+}
+
 test "a slip says why there's no quote, and gives the nearest one" {
   with_server(() => {
     agent = office_with(sample_table).agent
