@@ -27,6 +27,7 @@ None.
 15. Only a manager or an admin puts off a release's end, and that never changes its table.
 16. A release's new end reaches all of its branches, or nothing changes.
 17. A withdrawal that's refused changes nothing.
+18. My slip never calls a method the best when another on my branch's card is better.
 
 ## Other rules
 - A band is chosen by the whole payment that's handed over, and the fee comes out of that.

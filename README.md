@@ -97,7 +97,8 @@ amount that was asked, and the `methods` in the table's order. Each has its `nam
 A method that never delivers anything has no `nearest`. `best` names a method with a `quote`, if
 there is one. For cash the most pesos wins and then the smaller payment, for pesos the smallest
 payment and then the more pesos, and a tie goes to the first. `method=NAME` keeps only the methods
-whose names read like that, and gets 404 `no_method` if none does.
+whose names read like that, and gets 404 `no_method` if none does. `best` is then only the best
+of those, so a slip that's asked for with `method` has no "Best for you" line.
 
 ### A past time
 
@@ -244,7 +245,8 @@ an `Idempotency-Key` header.
 - That a deleted draft never comes back under a revision that a manager saw.
 - Which method names read alike, and so which ones `method` keeps. That a refusal lists all of a
   table's steps, and which promotion is named when several deliver the same.
-- Reading and writing JSON, the printed pages and local times.
+- Reading and writing JSON, the printed pages and local times. That includes a slip's leaving out
+  "Best for you" when it's asked for with `method`.
 - What happens in races, crashes and disk failures. Generated schedules, extensions, withdrawals,
   changes of coin, days, fast clocks and power cuts are compared with a plain list of releases. Each
   quote along the way is asked for again at the end, as of its own time.

@@ -111,7 +111,8 @@ pub fn slip_page(branch: Branch, quotation: Quotation) -> Html {
     :pesos(amount) => "Delivering at least {pesos(amount)}"
   }
 
-  best: Html = if quotation.best is some(name) {
+  // A method that was left out may be better.
+  best: Html = if quotation.best is some(name) and not quotation.is_narrowed {
     "<p>Best for you: <b><bdi>{name}</bdi></b></p>"
   } else {
     ""

@@ -26,7 +26,8 @@ pub type Quotation {
   pub readonly smallest_coin: Coin,
   pub readonly asked: Asked,
   pub readonly methods: List<Answer>,
-  pub readonly best: Text?,
+  pub readonly best: Text?,        // among `methods`
+  pub readonly is_narrowed: Bool,  // A method was asked for, so others may be left out.
 }
 
 // The promise to customers: all of the quotation is this release's, and it expires with the card.
@@ -38,6 +39,7 @@ spec fn Quotation.is_from(self, release: Release, question: Question) -> Bool {
     and @currency == table.currency
     and @smallest_coin == table.smallest_coin
     and @asked == question.asked
+    and @is_narrowed == (question.method is not none)
     and @methods.size == kept.size
     and (every i, answer in @methods {
       answer.is_right(@asked, kept[i], table.smallest_coin, @issued_at)
@@ -117,5 +119,6 @@ fn from_release(id: Str, release: Release, question: Question, at: Moment) -> Qu
     asked,
     methods,
     best,
+    is_narrowed: question.method is not none,
   }
 }
