@@ -1168,6 +1168,90 @@ test "a quote can be kept to one method, by any name that reads like it" {
   })
 }
 
+// As one method, this would step backward at AED 1,000.
+fn pair(first: Str, second: Str) -> Text {
+  """
+    \{"name":"Pair","currency":"AED","smallest_coin":0.25,"methods":[
+      \{"name":{json.quote(first)},"max_payment":999.75,"bands":[\{"from":50,"fee":15,"rate":15.2}]},
+      \{"name":{json.quote(second)},"max_payment":3000,"bands":[\{"from":1000,"fee":25,"rate":15.2}]}]}
+    """
+}
+
+test "a sign, a stretched word or Turkish capitals don't make a second method" {
+  (first, second) = each(
+    ("GCash", "GCash™"),
+    ("GCash", "GCash℠"),
+    ("Cash", "Cash ℹ\u{fe0f}"),
+    ("Lulu's", "Lulu\u{2bc}s"),
+    ("استلام نقدي", "استـــلام نقدي"),
+    ("Nakit çekim", "NAKİT ÇEKİM"),
+    ("Kapıda ödeme", "KAPIDA ÖDEME"),
+    ("Bank, 2-4 days", "Bank 2 – 4 days"),
+    ("Cash pickup", "Cash pick-up"),
+  )
+  with_server(() => {
+    refusal = log_in("root").post("/drafts", pair(first, second))
+    expect refusal.status() == 400 and refusal.contains("a method twice")
+  })
+}
+
+test "other numbers, an accent or another word do make a second method" {
+  (first, second) = each(
+    ("Door to door (2-4 hours)", "Door to door (24 hours)"),
+    ("Bank, 1.5 days", "Bank, 15 days"),
+    ("Cash ½ day", "Cash 12 day"),
+    ("Pera", "Péra"),
+    ("Cash & carry", "Cash and carry"),
+  )
+  with_server(() => {
+    expect log_in("root").post("/drafts", pair(first, second)).status() == 201
+  })
+}
+
+test "a quote finds a method without its sign, or in Turkish small letters" {
+  with_server(() => {
+    agent = office_with(pair("GCash™", "NAKİT ÇEKİM")).agent
+    cases = [(500, "GCash", "GCash™", "7372.00"), (1_000, "Nakit çekim", "NAKİT ÇEKİM", "14820.00")]
+    for (cash, typed, name, pesos) in cases {
+      reply = ask(agent, "cash={cash}&method={typed.percent_encode()}")
+      expect reply.status() == 200 and reply.int_at("methods.size") == 1
+      expect reply.text_at("methods.0.name") == name
+      expect reply.json_at("methods.0.quote.delivers") == pesos
+    }
+  })
+}
+
+test "a quote doesn't take one method for another with different numbers" {
+  with_server(() => {
+    agent = office_with(pair("Door to door (2-4 hours)", "Bank")).agent
+    refusal = ask(agent, "cash=500&method={"Door to door (24 hours)".percent_encode()}")
+    expect refusal.status() == 404 and refusal.text_at("error") == "no_method"
+    expect ask(agent, "cash=500&method={"door to door 2–4 hours".percent_encode()}").status() == 200
+  })
+}
+
+// The last build in which ™ counted saved this store, with a pair named "GCash" and "GCash™" in
+// force at Deira until 9 March. prices.json is from the card that it served.
+const twice_header: [u8] = embed "../test/before_name_rule/state.0"
+const twice_journal: [u8] = embed "../test/before_name_rule/state.1"
+const twice_prices: Str = embed "../test/before_name_rule/prices.json"
+
+test "a saved release that lists a method twice runs on, but gets no more branches or time" {
+  with_older_store(twice_header, twice_journal, admin => {
+    card = admin.get("/branches/deira/card")
+    expect card.json_at("prices") == twice_prices.trim()
+    expect ask(admin, "cash=1000&method=GCash").int_at("methods.size") == 2
+
+    (id, draft) = (card.text_at("release"), admin.get("/drafts").text_at("items.0.id"))
+    for refusal in [schedule(admin, draft, none, 9, ["karama"]), extend(admin, id, midnight(20))] {
+      expect refusal.status() == 400 and refusal.contains("a method twice")
+    }
+
+    expect admin.get("/branches/deira/card").text_at("expires_at") == midnight(9)
+    expect admin.post("/releases/{id}/withdraw", "").status() == 200
+  })
+}
+
 test "a quote takes one amount, within the limits and in the release's own coin" {
   with_server(() => {
     office = office_with(sample_table)
