@@ -1,3 +1,4 @@
+import ./characters { chars_of }
 import ./model { coin, hour, Sketch }
 
 const cash = Method {
@@ -108,17 +109,6 @@ test can_go_beside_cash {
   "Cash pickup 2"       => true
   "Cash pickup (Cebu)"  => true
   "現金受取"            => true
-}
-
-// Returns the characters of one of Unicode's own classes.
-fn chars_of(property: Str) -> List<Char> {
-  ranges = unicode.property_ranges(property) else panic("there's no such property")
-  var found = List<Char>()
-  for i in 0..ranges.size by 2 {
-    for code in ranges[i]..=ranges[i + 1] { found.push(Char.of(u32(code)) else continue) }
-  }
-
-  found
 }
 
 test "no space, dash, punctuation or unseen character makes another method" {
