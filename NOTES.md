@@ -50,11 +50,10 @@ None.
 - A printed card's footer gives its release's coin, and says that a percentage fee is rounded down
   to a multiple of it.
 - A band has to charge less than its first payment.
-- Two methods are the same only when their names read alike.
-- A table's methods need names that differ in a letter, an accent, a number, a currency sign or a
-  "+". Case and forms such as full-width letters don't count. A saved draft that breaks this can't
-  be released until it's revised. A release that breaks it runs on until it ends or is withdrawn,
-  but can't be extended.
+- Between digits in a method's name, signs such as ~, − and × count as punctuation, and those such
+  as ®, ™ and ʼ count as nothing. A fraction is apart from the digit before it, so "1½" is "1 1/2".
+- A saved draft with two methods that read alike can't be released until it's revised. A release
+  that has them runs on until it ends or is withdrawn, and `method` gives both.
 - A release has 1 to 5,000 branches, which all take its table's currency. It can't start in the past
   or overlap another at the same branch. To replace one early, withdraw it first.
 - A release's end can be put off any number of times, even before it starts, and whatever has become

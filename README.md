@@ -55,14 +55,26 @@ A promotion can take `fee_off` from the fee, add `extra_rate` to the rate, and a
 pesos. It can be limited to payments `from` and `up_to` an amount, and to the time from `starts`
 until `ends`. If several apply, the sender gets the one that delivers the most.
 
-Each method is checked for backward steps by itself, and two are the same only when their names read
-alike. Synonyms, such as "Cash pickup" and "Cash collection", count as different methods. So do
-names that differ by a look-alike letter from another alphabet.
-
 For each of the table's `example_pesos`, a card gives the smallest payment that delivers at least
 that much, and exactly what arrives. An amount that no payment delivers is listed as `out_of_reach`.
 The card expires when its release ends or one of the table's promotions starts or ends, whichever
 comes first.
+
+## Method names
+
+Each method is checked for backward steps by itself, so a table gets 400 if two of its names read
+alike. A quote's `method` goes by the same rule:
+- Letters, accents, numbers, currency signs and "+" count.
+- Spaces, punctuation, other symbols and unseen characters don't. Nor do ™, ℠, ℹ️, the apostrophe ʼ
+  (U+02BC) and the Arabic tatweel (U+0640).
+- Case and forms such as full-width letters don't count, and i, ı, I and İ are one letter.
+- Digits with a space or punctuation between them are separate numbers, whichever it is. So
+  "2-4 hours" reads like "2 – 4 hours", and not like "24 hours".
+
+No rule can settle every pair. "&" isn't "and", "10,000" isn't "10000", and "Cash pickup" isn't "Cash
+collection". Names that differ by a look-alike letter from another alphabet are different methods
+too, and no step between any of these is found. The other way round, "1.5 days" reads like
+"1-5 days".
 
 ## Putting off a release's end
 
@@ -252,7 +264,8 @@ an `Idempotency-Key` header.
   quote along the way is asked for again at the end, as of its own time.
 - That a store from before currencies had coins opens, and serves the same prices, and that a
   release which was withdrawn before there were quotes is found for a past time. That one to
-  5,000 branches from before there were extensions can be extended: test/older_store.py.
+  5,000 branches from before there were extensions can be extended: test/older_store.py. That one
+  whose methods have only since come to read alike runs on, and can't be extended.
 - The largest table and release that the server allows, which test/run.py sends to the built one.
 - That a manager can withdraw a release when memory is full and nobody else is calling:
   test/full_store.py, and for the largest release slow/full_store_largest.py, which the gate doesn't
