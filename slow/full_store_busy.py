@@ -1,5 +1,5 @@
 #!/usr/bin/env python3
-"""Withdraws the largest releases from a full store of 512 MB, while 32 clients fetch cards.
+"""Withdraws the largest releases from a full store of 512 MB, while 32 clients fetch prices.
 
 From an empty folder, with the built server's path in PROGRAM:
 
@@ -45,14 +45,19 @@ def main():
     with running_server(STET_MEMORY="512M"):
         token, plan = open_office(largest_table(0), codes)
         call(token, "POST", "/releases", dict(plan, ends=midnight(0)), 201)
-        loads = [[f"/branches/{codes[0]}/card.html"]] * 10
+        pages = ["card.html", "card", "quote?cash=1000000000", "quote.html?pesos=1000000000"]
+        prices = [f"/branches/{codes[0]}/{page}" for page in pages]
+        prices.append(f"/drafts/{plan['draft']}/preview")
 
-        # A withdrawal makes room, so each run fills the store again. Ten runs write enough to have
-        # the store rewrite its journal during some of them.
+        # These are each route alone, all of them together, and more of the heaviest.
+        loads = [[path] for path in prices] + [prices, prices[:1]] * 5
+
+        # A withdrawal makes room, so each run fills the store again. They write enough to have the
+        # store rewrite its journal during some of them.
         days, standing, runs = iter(range(10_000)), [], []
         for paths in loads:
             standing += fill(token, plan, days)
-            chosen = [standing.pop(-1 - 20 * i) for i in range(10)]
+            chosen = [standing.pop(-1 - 10 * i) for i in range(10)]
             runs.append(withdraw_while_fetching(token, chosen, paths))
             print(runs[-1])
 

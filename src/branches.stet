@@ -4,6 +4,7 @@ import json { Json }
 import tzdata
 import server/http { Request, Response, SignedIn }
 import server/page
+import server/saved_state
 import server/verbs { Verbs }
 import ./access { Manager, Pricer }
 import ./answers { Answer }
@@ -72,7 +73,12 @@ data CardReply is Json {
   prices: Sheet,
 }
 
+// A route that works out today's prices never pauses, as it may in `database.read`. It would hold
+// on to the state that it read, so a withdrawal in the meantime would have to copy the editions
+// around each one that it removes. On a full store, that leaves no room for the next withdrawal.
 fn show_card(caller: SignedIn<Text>, request: Request, code: BranchCode) -> CardReply {
+  claim never uses tasks except [saved_state.Store.state]
+
   (branch, card) = current_card(caller, request, code)
   CardReply {
     branch: BranchReply(code, branch),
@@ -85,6 +91,8 @@ fn show_card(caller: SignedIn<Text>, request: Request, code: BranchCode) -> Card
 }
 
 fn print_card(caller: SignedIn<Text>, request: Request, code: BranchCode) -> Response {
+  claim never uses tasks except [saved_state.Store.state]
+
   (branch, card) = current_card(caller, request, code)
   page.html(200, printing.card_page(branch, card))
 }
@@ -153,6 +161,8 @@ fn print_quote(
   code: BranchCode,
   query: QuoteQuery,
 ) -> Response {
+  claim never uses tasks except [saved_state.Store.state]
+
   // A customer could take a slip with past prices for an offer.
   error.check(query.at is none, "A slip is only for the present.")
 

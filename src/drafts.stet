@@ -2,6 +2,7 @@
 import error
 import json { Json }
 import server/http { Request, Response }
+import server/saved_state
 import server/verbs { Verbs }
 import ./access { Pricer }
 import ./currencies
@@ -49,6 +50,8 @@ data When is http.Query { at: Time? }
 data Preview is Json { revision: Int, at: Moment, changes_at: Moment?, prices: Sheet }
 
 fn preview(_: Pricer, request: Request, id: Str, when: When) -> Preview {
+  claim never uses tasks except [saved_state.Store.state]  // as for a card, in branches.stet
+
   at = when.at else Clock.now()
   database.read(request, state => {
     draft = error.found(state.drafts.get(id))
