@@ -18,7 +18,8 @@ None.
 10. A release is only scheduled or extended with a table that could be released at that moment. It
     has the coin that its currency has then, so its check and its examples cover every payment that
     I can hand over.
-11. On a server with 512 MB or more, I can withdraw a release even when the store is full.
+11. On a server with 512 MB or more, a manager who is signed in can withdraw a release even when the
+    store is full and agents are fetching cards.
 12. No payment within my cash delivers more than I'm quoted by that method, and no smaller payment
     delivers as much.
 13. My quote comes from one release, and agrees with my branch's card for that moment.

@@ -35,8 +35,9 @@ startup, which takes up to 50 ms for the largest that's allowed.
 
 Once the data takes three quarters of `STET_MEMORY` (by default, all that the machine or container
 has), new releases get 507, and extensions may too, but a manager who is signed in can still
-withdraw one. **Give the server at least 512 MB.** When it's full it stops any request that needs
-over about 1% of its memory, and withdrawing a release to 5,000 branches takes about 5 MB.
+withdraw one, even while agents fetch cards. **Give the server at least 512 MB.** When it's full it
+stops any request that needs over about 1% of its memory, and withdrawing a release to 5,000
+branches takes about 3 MB.
 
 ## How a payment is priced
 
@@ -267,7 +268,7 @@ an `Idempotency-Key` header.
   5,000 branches from before there were extensions can be extended: test/older_store.py. That one
   whose methods have only since come to read alike runs on, and can't be extended.
 - The largest table and release that the server allows, which test/run.py sends to the built one.
-- That a manager can withdraw a release when memory is full and nobody else is calling:
-  test/full_store.py, and for the largest release slow/full_store_largest.py, which the gate doesn't
-  run. While cards are being fetched it can fail (REVIEWS.md). **A full disk is untried.** The
+- That a manager can withdraw a release when memory is full: test/full_store.py. The gate doesn't
+  run slow/full_store_largest.py, which does so for the largest release, or slow/full_store_busy.py,
+  which does so while 32 clients fetch cards, quotes or previews. **A full disk is untried.** The
   store keeps about 1 MB of it in reserve, which the simulated disk never lets it use.

@@ -76,10 +76,10 @@ data CardReply is Json {
 // A route that works out today's prices never pauses, as it may in `database.read`. It would hold
 // on to the state that it read, so a withdrawal in the meantime would have to copy the editions
 // around each one that it removes. On a full store, that leaves no room for the next withdrawal.
-fn show_card(caller: SignedIn<Text>, request: Request, code: BranchCode) -> CardReply {
+fn show_card(caller: SignedIn<Text>, code: BranchCode) -> CardReply {
   claim never uses tasks except [saved_state.Store.state]
 
-  (branch, card) = current_card(caller, request, code)
+  (branch, card) = current_card(caller, code)
   CardReply {
     branch: BranchReply(code, branch),
     release: card.release,
@@ -90,20 +90,18 @@ fn show_card(caller: SignedIn<Text>, request: Request, code: BranchCode) -> Card
   }
 }
 
-fn print_card(caller: SignedIn<Text>, request: Request, code: BranchCode) -> Response {
+fn print_card(caller: SignedIn<Text>, code: BranchCode) -> Response {
   claim never uses tasks except [saved_state.Store.state]
 
-  (branch, card) = current_card(caller, request, code)
+  (branch, card) = current_card(caller, code)
   page.html(200, printing.card_page(branch, card))
 }
 
-fn current_card(caller: SignedIn<Text>, request: Request, code: Str) -> (Branch, Card) {
-  now = Clock.now()
-  database.read(request, state => {
-    branch = access.branch(state, caller, code)
-    card = cards.issue(state, code, now) else fail no_release()
-    (branch, card)
-  })
+fn current_card(caller: SignedIn<Text>, code: Str) -> (Branch, Card) {
+  (now, state) = (Clock.now(), database.state())
+  branch = access.branch(state, caller, code)
+  card = cards.issue(state, code, now) else fail no_release()
+  (branch, card)
 }
 
 fn no_release() -> error.Error {
@@ -140,7 +138,11 @@ fn show_quote(
   code: BranchCode,
   query: QuoteQuery,
 ) -> QuoteReply {
-  (branch, quotation) = find_quotation(caller, request, code, query)
+  (branch, quotation) = match query.at {
+    some(at) => past_quotation(caller, request, code, query.question(), at)
+    none => current_quotation(caller, code, query.question())
+  }
+
   QuoteReply {
     branch: BranchReply(code, branch),
     release: quotation.release,
@@ -155,43 +157,39 @@ fn show_quote(
   }
 }
 
-fn print_quote(
-  caller: SignedIn<Text>,
-  request: Request,
-  code: BranchCode,
-  query: QuoteQuery,
-) -> Response {
+fn print_quote(caller: SignedIn<Text>, code: BranchCode, query: QuoteQuery) -> Response {
   claim never uses tasks except [saved_state.Store.state]
 
   // A customer could take a slip with past prices for an offer.
   error.check(query.at is none, "A slip is only for the present.")
 
-  (branch, quotation) = find_quotation(caller, request, code, query)
+  (branch, quotation) = current_quotation(caller, code, query.question())
   page.html(200, printing.slip_page(branch, quotation))
 }
 
-fn find_quotation(
+fn current_quotation(caller: SignedIn<Text>, code: Str, question: Question) -> (Branch, Quotation) {
+  (now, state) = (Clock.now(), database.state())
+  branch = access.branch(state, caller, code)
+  quotation = quotations.issue(state, code, question, now) else fail no_release()
+  (branch, quotation)
+}
+
+// This one goes through all of the releases, so it has to let other requests run.
+fn past_quotation(
   caller: SignedIn<Text>,
   request: Request,
   code: Str,
-  query: QuoteQuery,
+  question: Question,
+  at: Moment,
 ) -> (Branch, Quotation) {
-  (question, now) = (query.question(), Clock.now())
-  if query.at is some(at) {
-    access.check_sees_past(caller)
-    if at > now {
-      fail error.with_field(error.bad_request("can't be in the future"), "at")
-    }
+  access.check_sees_past(caller)
+  if at > Clock.now() {
+    fail error.with_field(error.bad_request("can't be in the future"), "at")
   }
 
   database.read(request, state => {
     branch = access.branch(state, caller, code)
-    found = match query.at {
-      some(at) => quotations.recall(state, code, question, at)
-      none => quotations.issue(state, code, question, now)
-    }
-
-    quotation = found else fail no_release()
+    quotation = quotations.recall(state, code, question, at) else fail no_release()
     (branch, quotation)
   })
 }

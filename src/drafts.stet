@@ -49,15 +49,13 @@ fn show(_: Pricer, id: Str) -> DraftReply {
 data When is http.Query { at: Time? }
 data Preview is Json { revision: Int, at: Moment, changes_at: Moment?, prices: Sheet }
 
-fn preview(_: Pricer, request: Request, id: Str, when: When) -> Preview {
+fn preview(_: Pricer, id: Str, when: When) -> Preview {
   claim never uses tasks except [saved_state.Store.state]  // as for a card, in branches.stet
 
   at = when.at else Clock.now()
-  database.read(request, state => {
-    draft = error.found(state.drafts.get(id))
-    changes_at = sheets.next_change(draft.prices.table, at)
-    Preview { revision: draft.revision, at, changes_at, prices: Sheet(draft.prices, at) }
-  })
+  draft = error.found(database.state().drafts.get(id))
+  changes_at = sheets.next_change(draft.prices.table, at)
+  Preview { revision: draft.revision, at, changes_at, prices: Sheet(draft.prices, at) }
 }
 
 fn create(pricer: Pricer, request: Request, table: PriceTable) -> Response {
