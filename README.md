@@ -169,6 +169,14 @@ Times are in RFC 3339. A list returns `items` and `next`, and takes `?from=NEXT&
 has an `error` code, a `message`, and often the `field` at fault. A write can be retried safely with
 an `Idempotency-Key` header.
 
+## Other limits
+
+- On a full store, signing in may fail, and drafts can help to fill one.
+- Only a withdrawal refuses a query parameter that it doesn't take. Other routes ignore one, and
+  deleting a draft needs no revision.
+- A promotion that no payment can get is accepted and printed.
+- A disk that loses or refuses a write can lose a withdrawal.
+
 ## What's proved, and what isn't
 
 **Proved about prices,** for every table, payment and moment:
