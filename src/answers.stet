@@ -170,6 +170,7 @@ pub fn find_best(asked: Asked, answers: [Answer]) -> Size? {
 
   var best: Size? = none
   for index, answer in answers {
+    // `best` is the best of the answers so far.
     invariant is_best(best, asked, answers[..index])
 
     quote = answer.quote else continue
