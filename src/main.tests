@@ -1,31 +1,23 @@
 // These tests run the real server on a simulated network, disk and clock.
 import json
 import tasks
-import time
 import server/access_test { Customer }
 import server/request_search
 import server/scenarios { Reply, TestClient, anonymous, as_user, kill, start, wait }
 import server/two_worlds
+import ./scenes/office { Office, office_with, open_office }
+import ./scenes/requests {
+  add_user, ask, ask_at, coin_line, december, dubai, extend, log_in, midnight, offer_in, outline,
+  put_branch, schedule, set_clock, set_coin, slip, wait_past,
+}
+import ./scenes/tables {
+  april, fives_table, march, pair, sample_table, trap, with_coin, with_payout_step,
+}
 
 with scenarios
 
 fn with_server(scene: fn()) {
   scenarios.run(main, settings: ["ADMIN_NAME=root", "ADMIN_PASSWORD=root password"], scene)
-}
-
-fn log_in(name: Str) -> TestClient {
-  as_user(name)
-    .with_login(anonymous().post("/login", "name={name}&password={name}+password", :form))
-}
-
-fn put_branch(
-  client: TestClient,
-  code: Str,
-  currency: Str = "AED",
-  zone: Str = "Asia/Dubai",
-) -> Reply {
-  body = json.object().put("name", "Branch {code}").put("currency", currency).put("time_zone", zone)
-  client.put("/branches/{code}", body.finish())
 }
 
 test "a branch survives a crash, and keeps its currency" {
@@ -47,26 +39,6 @@ test "a branch needs a signed-in caller, a currency and a real time zone" {
     expect put_branch(root, "deira", "dirham").text_at("field") == "currency"
     expect put_branch(root, "deira", zone: "Asia/Atlantis").text_at("field") == "time_zone"
   })
-}
-
-fn add_user(admin: TestClient, name: Str, role: Role, branch: Str? = none) -> Reply {
-  var body =
-    json.object().put("name", name).put("password", "{name} password").put("role", role.name)
-  if branch is some(code) { body = body.put("branch", code) }
-  admin.post("/users", body.finish())
-}
-
-data Office { admin: TestClient, manager: TestClient, pricer: TestClient, agent: TestClient }
-
-// Opens the branches "deira" and "satwa", with someone in each role. The agent works at Deira.
-fn open_office(has_coin: Bool = true) -> Office {
-  admin = log_in("root")
-  if has_coin { expect set_coin(admin, "AED", "0.25").status() == 201 }
-  for code in ["deira", "satwa"] { expect put_branch(admin, code).status() == 201 }
-  expect add_user(admin, "mara", :manager).status() == 201
-  expect add_user(admin, "paolo", :pricing).status() == 201
-  expect add_user(admin, "ana", :agent, "deira").status() == 201
-  Office { admin, manager: log_in("mara"), pricer: log_in("paolo"), agent: log_in("ana") }
 }
 
 test "branches and users are kept by the roles that they belong to" {
@@ -164,10 +136,6 @@ test "a user replaces the password that they were given" {
   })
 }
 
-fn set_coin(client: TestClient, currency: Str, coin: Str) -> Reply {
-  client.put("/currencies/{currency}", "\{\"smallest_coin\":{coin}}")
-}
-
 test "a manager sets each currency's coin, and pricing staff list them after a restart" {
   with_server(() => {
     Office { admin, manager, pricer, agent } = open_office(has_coin: false)
@@ -216,20 +184,6 @@ test "of two coins that are set at once, one is the first and the other is kept"
       == if statuses[0] == 200 { coins[0] } else { coins[1] }
   })
 }
-
-// The promotion runs on the scenes' third day.
-const march = """
-  \{"name":"March","currency":"AED","smallest_coin":0.25,"example_pesos":[5000,20000,200000],
-   "methods":[
-    \{"name":"Cash pickup","payout_step":1,"max_payment":10000,
-     "bands":[\{"from":50,"fee":15,"rate":15},\{"from":1000,"fee":20,"rate":15.1}],
-     "promotions":[\{"name":"Payday","fee_off":15,
-       "starts":"2027-03-03T00:00:00Z","ends":"2027-03-04T00:00:00Z"}]},
-    \{"name":"Bank","max_payment":50000,"bands":[\{"from":50,"fee":10,"rate":15.2}]}]}
-  """
-
-const april = march.replace("March", "April").replace(`"rate":15`, `"rate":16`)
-const trap = march.replace(`"fee":20`, `"fee":25`)
 
 test "a table with a backward step is refused, and nothing is saved" {
   with_server(() => {
@@ -307,24 +261,6 @@ test "a preview works out a draft's examples for any moment" {
     expect payday.json_at("prices.methods.0.examples.0.quote")
       == `{"payment":333.500,"fee":0.000,"rate":15.000000,"bonus":0.00,"delivers":5002.00,"promotion":"Payday"}`
   })
-}
-
-// Scenes begin at 09:00 on 1 March.
-fn midnight(day: Int) -> Text { "2027-03-{day.zero_pad(2)}T00:00:00.000Z" }
-
-fn Office.draft(self, table: Str) -> Text { @pricer.post("/drafts", table).text_at("id") }
-
-fn schedule(
-  client: TestClient,
-  draft: Str,
-  starts: Int?,
-  ends: Int,
-  codes: List<Text> = ["deira"],
-  revision: Int = 1,
-) -> Reply {
-  var plan = json.object().put("draft", draft).put("revision", revision).put("branches", codes)
-  if starts is some(day) { plan = plan.put("starts", midnight(day)) }
-  client.post("/releases", plan.put("ends", midnight(ends)).finish())
 }
 
 test "pricing staff can't fill the store with drafts, and prices still go out at the limit" {
@@ -509,12 +445,6 @@ test "whatever fails, an acknowledged release is kept, and a retry doesn't repea
   })
 }
 
-// The server's clock can be a millisecond behind the scene's, so cards.tests has the exact moments.
-fn wait_past(text: Str) {
-  moment = time.parse(text) else panic("that isn't a time")
-  wait(moment - Clock.now() + 1s)
-}
-
 test "a card follows the calendar, and expires when its prices next change" {
   with_server(() => {
     office = open_office()
@@ -656,12 +586,6 @@ fn any_holds(bookings: [Booking], codes: [Text], starts: Int, ends: Int) -> Bool
   }
 
   false
-}
-
-// Returns the parts of a quote that nothing may change later, or the code of its refusal.
-fn offer_in(reply: Reply) -> Text {
-  if reply.status() != 200 { return reply.text_at("error") }
-  ["release", "expires_at", "methods", "best"].map(field => reply.json_at(field)).join(" ")
 }
 
 // Makes the same changes to the server and to a plain list, and compares every branch's card and
@@ -827,19 +751,6 @@ test "a time is refused if it couldn't be sent back in RFC 3339" {
     expect office.pricer.post("/drafts", table).status() == 400
     expect office.pricer.put("/drafts/{draft}?revision=1", table).status() == 400
   })
-}
-
-const sample_table: Str = embed "../sample-table.json"
-
-// AED 1,000 delivers less than AED 999.75 does, but not less than AED 995.
-const fives_table = with_coin(sample_table.replace(`"fee": 20`, `"fee": 25`), "5")
-
-fn with_coin(table: Str, coin: Str) -> Text {
-  table.replace(`"smallest_coin": 0.25`, "\"smallest_coin\": {coin}")
-}
-
-fn coin_line(coin: Str) -> Text {
-  "Payments are taken in multiples of {coin}. A percentage fee is rounded down to such a multiple."
 }
 
 test "a table can't hide a backward step by stating a larger coin" {
@@ -1040,32 +951,6 @@ test "a name that runs from right to left doesn't reorder the rest of its line" 
   })
 }
 
-fn ask(client: TestClient, query: Str) -> Reply { client.get("/branches/deira/quote?{query}") }
-
-// Opens the office with this table in force at Deira.
-fn office_with(table: Str) -> Office {
-  office = open_office()
-  expect schedule(office.manager, office.draft(table), none, 9).status() == 201
-  office
-}
-
-// Puts all of one method's answer but its name and working on a line.
-fn outline(reply: Reply, index: Int) -> Text {
-  var parts = List<Text>()
-  for field in ["reason", "quote", "nearest", "change", "at_limit"] {
-    if not reply.json_at("methods.{index}").contains("\"{field}\":") { continue }
-    path = "methods.{index}.{field}"
-    parts.push(match field {
-      "reason" => reply.text_at(path)
-      "quote" | "nearest" =>
-        "{field} {reply.json_at("{path}.payment")} for {reply.json_at("{path}.delivers")}"
-      else => "{field} {reply.json_at(path)}"
-    })
-  }
-
-  parts.join(", ")
-}
-
 test "cash is quoted the most pesos that it can deliver, for the smallest payment" {
   with_server(() => {
     agent = office_with(sample_table).agent
@@ -1135,10 +1020,6 @@ test "a quote says when cash is too little for a method, or over its limit" {
   })
 }
 
-fn with_payout_step(step: Int) -> Text {
-  sample_table.replace(`"payout_step": 1,`, "\"payout_step\": {step},")
-}
-
 test "a payment that delivers nothing is never quoted" {
   with_server(() => {
     office = office_with(with_payout_step(1_000))
@@ -1166,15 +1047,6 @@ test "a quote can be kept to one method, by any name that reads like it" {
       expect refusal.status() == 404 and refusal.text_at("error") == "no_method"
     }
   })
-}
-
-// As one method, this would step backward at AED 1,000.
-fn pair(first: Str, second: Str) -> Text {
-  """
-    \{"name":"Pair","currency":"AED","smallest_coin":0.25,"methods":[
-      \{"name":{json.quote(first)},"max_payment":999.75,"bands":[\{"from":50,"fee":15,"rate":15.2}]},
-      \{"name":{json.quote(second)},"max_payment":3000,"bands":[\{"from":1000,"fee":25,"rate":15.2}]}]}
-    """
 }
 
 test "a sign, a stretched word or Turkish capitals don't make a second method" {
@@ -1309,15 +1181,6 @@ test "the most cash at the highest rate is quoted in full" {
   })
 }
 
-// Returns a slip's text, with a bar after each heading, paragraph and row.
-fn slip(client: TestClient, query: Str) -> Text {
-  reply = client.get("/branches/deira/quote.html?{query}")
-  expect reply.status() == 200
-  var html = reply.body.replace("</th>", ": ").replace("\n", "").replace("&#39;", "'")
-  for tag in ["</h2>", "</p>", "</tr>"] { html = html.replace(tag, " | ") }
-  html.split('<').map(piece => Text(piece.cut('>').1 else piece)).join("")
-}
-
 test "a slip shows each method's working and change, and says when its limit is reached" {
   with_server(() => {
     office = office_with(sample_table)
@@ -1416,18 +1279,6 @@ test "a slip prints each name as its characters, where it can't reorder a line" 
     expect html.contains("<td>&lt;i&gt;Gift</td>") and html.contains("<bdi>&lt;u&gt;Deira</bdi>")
     expect not ["<b>Cash", "<i>", "<u>"].any(tag => html.contains(tag))
   })
-}
-
-// A time on a day of December 2027, in Dubai.
-fn december(day: Int, clock: Str) -> Text { "2027-12-{day}T{clock}:00+04:00" }
-
-// Jumps to that time, without running the server through the months in between.
-fn set_clock(text: Str) {
-  scenarios.move_clock((time.parse(text) else panic("that isn't a time")) - Clock.now())
-}
-
-fn ask_at(client: TestClient, at: Str) -> Reply {
-  ask(client, "cash=1000&at={at.percent_encode()}")
 }
 
 test "pricing staff get the quote that a branch would have given at a past time" {
@@ -1531,13 +1382,6 @@ test "quotes that are asked for while a release is replaced are wholly old or wh
   })
 }
 
-// A time in 2027 in Dubai, from its month, day and clock, such as "03-08 00:00".
-fn dubai(when: Str) -> Text { "2027-{when.replace(" ", "T")}:00+04:00" }
-
-fn extend(client: TestClient, id: Str, ends: Str) -> Reply {
-  client.post("/releases/{id}/extend", json.object().put("ends", ends).finish())
-}
-
 fn release_between(office: Office, starts: Str, ends: Str, codes: List<Text>) -> Reply {
   plan = json.object().put("draft", office.draft(sample_table)).put("revision", 1)
   times = plan.put("starts", dubai(starts)).put("ends", dubai(ends))
@@ -1549,17 +1393,6 @@ fn office_in_march(ends: Str = "03-08 00:00") -> (Office, Text) {
   set_clock(dubai("02-28 12:00"))
   office = open_office()
   (office, release_between(office, "03-01 08:00", ends, ["deira", "satwa"]).text_at("id"))
-}
-
-// Returns when both branches' cards expire, or the code of their refusal.
-fn Office.expiry(self) -> Text {
-  expiries = ["deira", "satwa"].map(code => {
-    card = @pricer.get("/branches/{code}/card")
-    card.text_at(if card.status() == 200 { "expires_local" } else { "error" })
-  })
-
-  expect expiries[0] == expiries[1]
-  expiries[0]
 }
 
 test "a manager puts off a release's end, and its cards, quotes and slips run until the new one" {
