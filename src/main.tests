@@ -7,8 +7,8 @@ import server/scenarios { Reply, TestClient, anonymous, as_user, kill, start, wa
 import server/two_worlds
 import ./scenes/office { Office, office_with, open_office }
 import ./scenes/requests {
-  add_user, ask, ask_at, coin_line, december, dubai, extend, log_in, midnight, offer_in, outline,
-  put_branch, schedule, set_clock, set_coin, slip, wait_past,
+  add_user, ask, ask_at, coin_line, date, extend, log_in, offer_in, outline, put_branch, schedule,
+  set_clock, set_coin, slip, wait_past,
 }
 import ./scenes/tables {
   april, fives_table, march, pair, sample_table, trap, with_coin, with_payout_step,
@@ -461,16 +461,16 @@ test "a card follows the calendar, and expires when its prices next change" {
       (5, second, "327.500"),
     ]
     for (day, release, payment) in days {
-      wait_past(midnight(day))
+      wait_past(date(day))
       card = office.agent.get("/branches/deira/card")
       expect card.text_at("release") == release
       expect card.json_at("prices.methods.0.examples.0.quote.payment") == payment
-      expect card.text_at("expires_at") == midnight(day + 1)
+      expect card.text_at("expires_at") == date(day + 1)
       expect card.text_at("expires_local") == "{day + 1} Mar 2027 04:00 (UTC+04:00)"
       expect card.header("cache-control").contains("no-store")
     }
 
-    wait_past(midnight(6))
+    wait_past(date(6))
     expect office.agent.get("/branches/deira/card").text_at("error") == "no_release"
     expect office.manager.post("/releases/{second}/withdraw", "").text_at("error") == "already_over"
 
@@ -484,7 +484,7 @@ test "a branch keeps its card if the clock goes back a little after a release is
   with_server(() => {
     office = open_office()
     first = schedule(office.manager, office.draft(march), none, 2).text_at("id")
-    wait_past(midnight(2))
+    wait_past(date(2))
     expect schedule(office.manager, office.draft(april), none, 9).status() == 201
 
     scenarios.move_clock(-each(2s, 59m))
@@ -517,7 +517,7 @@ test "each branch has its own edition, and an agent sees only theirs" {
     expect schedule(office.manager, office.draft(march), none, 2).status() == 201
 
     card = office.agent.get("/branches/deira/card")
-    expect card.text_at("prices.name") == "March" and card.text_at("expires_at") == midnight(2)
+    expect card.text_at("prices.name") == "March" and card.text_at("expires_at") == date(2)
     expect office.pricer.get("/branches/satwa/card").text_at("prices.name") == "April"
     expect office.agent.get("/branches/satwa/card").status() == 403
     expect anonymous().get("/branches/deira/card").status() == 401
@@ -622,7 +622,7 @@ fn check_against_list(actions: [Action]) {
         index = bookings.size - 1 - age
         booking = bookings.get(index) else continue
         ends = booking.ends + more_days
-        reply = extend(admin, booking.id, midnight(ends))
+        reply = extend(admin, booking.id, date(ends))
         if booking.is_withdrawn or booking.ends <= today {
           expect reply.text_at("error") == "already_over"
         } else if more_days == 0 {
@@ -651,7 +651,7 @@ fn check_against_list(actions: [Action]) {
       }
       :next_day => {
         today += 1
-        wait_past(midnight(today))
+        wait_past(date(today))
       }
       :crash => {
         scenarios.power_loss()
@@ -668,7 +668,7 @@ fn check_against_list(actions: [Action]) {
       quoted.push(("{path}&at={Clock.now()}", offer_in(quote)))
       if bookings.first_where(it => it.holds(code, today)) is some(current) {
         expect card.text_at("release") == current.id and card.text_at("branch.code") == code
-        expect card.text_at("expires_at") == midnight(current.ends)
+        expect card.text_at("expires_at") == date(current.ends)
         expect card.json_at("prices.smallest_coin") == current.coin
         expect quote.text_at("release") == current.id
         expect quote.text_at("expires_at") == card.text_at("expires_at")
@@ -729,7 +729,7 @@ test "a release can end at the last moment that can be written" {
     expect office.manager.post("/releases", plan.put("ends", "9999-12-31T23:59:59Z").finish())
         .status()
       == 201
-    wait_past(midnight(4))
+    wait_past(date(4))
     expect office.agent.get("/branches/deira/card").text_at("expires_at")
       == "9999-12-31T23:59:59.000Z"
   })
@@ -835,7 +835,7 @@ test "a release runs on with its own coin, and the next one needs the new coin" 
       == 200
     expect schedule(office.manager, draft, 2, 3, revision: 2).status() == 201
 
-    wait_past(midnight(2))
+    wait_past(date(2))
     next = office.agent.get("/branches/deira/card")
     expect next.json_at("prices.methods.0.examples.3.quote.payment") == "1321.000"
     expect next.json_at("prices.methods.0.examples.3.quote.delivers") == "20005.00"
@@ -914,7 +914,7 @@ test "a printed card shows all of an example's working, and each of a promotion'
       march.replace(`"fee_off":15`, terms).replace(`"fee":10`, `"fee":10,"fee_percent":1.5`)
     )
     expect schedule(office.manager, draft, none, 9).status() == 201
-    wait_past(midnight(3))
+    wait_past(date(3))
 
     // (330 - 10) × 15.5 + 40 = 5,000
     html = office.agent.get("/branches/deira/card.html").body
@@ -1115,11 +1115,11 @@ test "a saved release that lists a method twice runs on, but gets no more branch
     expect ask(admin, "cash=1000&method=GCash").int_at("methods.size") == 2
 
     (id, draft) = (card.text_at("release"), admin.get("/drafts").text_at("items.0.id"))
-    for refusal in [schedule(admin, draft, none, 9, ["karama"]), extend(admin, id, midnight(20))] {
+    for refusal in [schedule(admin, draft, none, 9, ["karama"]), extend(admin, id, date(20))] {
       expect refusal.status() == 400 and refusal.contains("a method twice")
     }
 
-    expect admin.get("/branches/deira/card").text_at("expires_at") == midnight(9)
+    expect admin.get("/branches/deira/card").text_at("expires_at") == date(9)
     expect admin.post("/releases/{id}/withdraw", "").status() == 200
   })
 }
@@ -1283,7 +1283,7 @@ test "a slip prints each name as its characters, where it can't reorder a line" 
 
 test "pricing staff get the quote that a branch would have given at a past time" {
   with_server(() => {
-    set_clock(december(15, "07:00"))
+    set_clock(date(15, "03:00", month: 12))
     office = open_office()
     drafts = [sample_table, sample_table.replace(`"rate": 15.3}`, `"rate": 15.4}`)].map(
       table => office.draft(table)
@@ -1292,44 +1292,44 @@ test "pricing staff get the quote that a branch would have given at a past time"
       .put("revision", 1)
       .put("branches", ["deira"])
       .put("ends", "2028-01-01T00:00:00+04:00")
-    first_plan = plan.put("draft", drafts[0]).put("starts", december(15, "08:00"))
+    first_plan = plan.put("draft", drafts[0]).put("starts", "2027-12-15T08:00:00+04:00")
     first = office.manager.post("/releases", first_plan.finish()).text_at("id")
 
-    wait_past(december(16, "10:00"))
+    wait_past(date(16, "06:00", month: 12))
     withdrawn_at = office.manager.post("/releases/{first}/withdraw", "").text_at("withdrawn.at")
-    second_plan = plan.put("draft", drafts[1]).put("starts", december(16, "11:00"))
+    second_plan = plan.put("draft", drafts[1]).put("starts", date(16, "07:00", month: 12))
     second = office.manager.post("/releases", second_plan.finish()).text_at("id")
 
-    wait_past(december(16, "12:00"))
+    wait_past(date(16, "08:00", month: 12))
     expect set_coin(office.manager, "AED", "0.5").status() == 200
     for id in drafts { expect office.pricer.delete("/drafts/{id}").status() == 204 }
     kill()
     start([])
 
-    plain = ask_at(office.pricer, december(15, "09:00"))
+    plain = ask_at(office.pricer, "2027-12-15T09:00:00+04:00")
     expect plain.text_at("release") == first and plain.text_at("withdrawn_at") == withdrawn_at
     expect plain.text_at("issued_at") == "2027-12-15T05:00:00.000Z"
     expect outline(plain, 1) == "quote 999.750 for 15021.25, change 0.250, at_limit false"
     expect plain.text_at("expires_local") == "16 Dec 2027 00:00 (UTC+04:00)"
 
-    pasko = ask_at(office.pricer, december(16, "09:00"))
+    pasko = ask_at(office.pricer, date(16, "05:00", month: 12))
     expect pasko.text_at("release") == first
     expect outline(pasko, 1) == "quote 1000.000 for 15300.00, change 0.000, at_limit false"
     expect pasko.text_at("methods.1.quote.promotion") == "Pasko"
     expect pasko.text_at("expires_local") == "26 Dec 2027 00:00 (UTC+04:00)"
 
-    for at in [december(15, "07:59"), withdrawn_at, december(16, "10:30")] {
+    for at in [date(15, "03:59", month: 12), withdrawn_at, date(16, "06:30", month: 12)] {
       refusal = ask_at(office.pricer, at)
       expect refusal.status() == 404 and refusal.text_at("error") == "no_release"
     }
 
-    later = ask_at(office.pricer, december(16, "11:00"))
+    later = ask_at(office.pricer, date(16, "07:00", month: 12))
     expect later.text_at("release") == second and not later.contains("withdrawn_at")
     expect later.json_at("methods.0.quote.delivers") == "15192.00"
 
-    expect ask_at(office.pricer, december(16, "13:00")).status() == 400
+    expect ask_at(office.pricer, date(16, "09:00", month: 12)).status() == 400
     expect ask_at(office.pricer, "").status() == 400
-    expect ask_at(office.agent, december(15, "09:00")).status() == 403
+    expect ask_at(office.agent, date(15, "05:00", month: 12)).status() == 403
     expect office.pricer.get("/branches/deira/quote.html?cash=1000&at=2027-12-15T05:00:00Z")
         .status()
       == 400
@@ -1384,37 +1384,37 @@ test "quotes that are asked for while a release is replaced are wholly old or wh
 
 fn release_between(office: Office, starts: Str, ends: Str, codes: List<Text>) -> Reply {
   plan = json.object().put("draft", office.draft(sample_table)).put("revision", 1)
-  times = plan.put("starts", dubai(starts)).put("ends", dubai(ends))
+  times = plan.put("starts", starts).put("ends", ends)
   office.manager.post("/releases", times.put("branches", codes).finish())
 }
 
 // Opens the office on 28 February, and releases the sample table to both branches from 1 March.
-fn office_in_march(ends: Str = "03-08 00:00") -> (Office, Text) {
-  set_clock(dubai("02-28 12:00"))
+fn office_in_march(ends: Text = date(8)) -> (Office, Text) {
+  set_clock(date(28, "12:00", month: 2))
   office = open_office()
-  (office, release_between(office, "03-01 08:00", ends, ["deira", "satwa"]).text_at("id"))
+  (office, release_between(office, date(1, "08:00"), ends, ["deira", "satwa"]).text_at("id"))
 }
 
 test "a manager puts off a release's end, and its cards, quotes and slips run until the new one" {
   with_server(() => {
     (office, id) = office_in_march()
-    wait_past(dubai("03-07 10:00"))
-    expect office.expiry() == "8 Mar 2027 00:00 (UTC+04:00)"
+    wait_past(date(7, "10:00"))
+    expect office.expiry() == "8 Mar 2027 04:00 (UTC+04:00)"
     before = office.pricer.get("/releases/{id}")
     expect not before.contains("extended")
       and not office.pricer.get("/releases").contains("extended")
     prices = office.agent.get("/branches/deira/card").json_at("prices")
 
-    reply = extend(office.manager, id, "2027-03-10T00:00:00+04:00")
-    expect reply.status() == 200 and reply.text_at("ends") == "2027-03-09T20:00:00.000Z"
+    reply = extend(office.manager, id, "2027-03-10T04:00:00+04:00")
+    expect reply.status() == 200 and reply.text_at("ends") == date(10)
     for field in ["id", "starts", "scheduled"] {
       expect reply.json_at(field) == before.json_at(field)
     }
 
     expect reply.text_at("extended.by") == "mara"
-    expect reply.text_at("extended.at").starts_with("2027-03-07T06:00:0")
+    expect reply.text_at("extended.at").starts_with("2027-03-07T10:00:0")
 
-    new_end = "10 Mar 2027 00:00 (UTC+04:00)"
+    new_end = "10 Mar 2027 04:00 (UTC+04:00)"
     expect office.expiry() == new_end
     for code in ["deira", "satwa"] {
       card = office.pricer.get("/branches/{code}/card")
@@ -1426,15 +1426,15 @@ test "a manager puts off a release's end, and its cards, quotes and slips run un
     for field in ["ends", "extended"] { expect shown.json_at(field) == reply.json_at(field) }
     for field in ["branches", "table"] { expect shown.json_at(field) == before.json_at(field) }
 
-    for when in ["03-08 00:00", "03-09 23:59"] {
-      wait_past(dubai(when))
+    for when in [date(8), date(9, "23:59")] {
+      wait_past(when)
       quote = ask(office.agent, "cash=500")
       expect quote.text_at("release") == id and quote.text_at("expires_local") == new_end
       expect quote.json_at("methods.0.quote.delivers") == "7472.00"
       expect slip(office.agent, "cash=500").contains("Expires {new_end}")
     }
 
-    wait_past(dubai("03-10 00:00"))
+    wait_past(date(10))
     expect office.expiry() == "no_release"
     refusal = ask(office.agent, "cash=500")
     expect refusal.status() == 404 and refusal.text_at("error") == "no_release"
@@ -1445,19 +1445,19 @@ test "an extended release keeps its prices, whatever becomes of its draft and it
   with_server(() => {
     (office, id) = office_in_march()
     draft = office.pricer.get("/releases/{id}").text_at("draft")
-    wait_past(dubai("03-02 12:00"))
+    wait_past(date(2, "12:00"))
     revised = sample_table.replace(`"rate": 15.3}`, `"rate": 15.4}`)
     expect office.pricer.put("/drafts/{draft}?revision=1", revised).status() == 200
-    wait_past(dubai("03-03 12:00"))
+    wait_past(date(3, "12:00"))
     expect office.pricer.delete("/drafts/{draft}").status() == 204
 
-    wait_past(dubai("03-07 12:00"))
-    expect extend(office.manager, id, dubai("03-10 00:00")).status() == 200
+    wait_past(date(7, "12:00"))
+    expect extend(office.manager, id, date(10)).status() == 200
     if each(false, true) {
       expect set_coin(office.manager, "AED", "0.5").status() == 200
     }
 
-    wait_past(dubai("03-09 12:00"))
+    wait_past(date(9, "12:00"))
     quote = ask(office.agent, "cash=1000")
     expect quote.json_at("methods.0.quote.delivers") == "15094.00"
     expect quote.json_at("methods.0.quote.rate") == "15.300000"
@@ -1487,7 +1487,7 @@ test "a release isn't extended while its currency has another coin, but runs on 
     expect not manager.get("/releases/{id}").contains("extended")
     for code in ["deira", "satwa"] {
       card = manager.get("/branches/{code}/card")
-      expect card.json_at("prices") == prices and card.text_at("expires_at") == midnight(2)
+      expect card.json_at("prices") == prices and card.text_at("expires_at") == date(2)
     }
 
     expect set_coin(manager, "AED", "5").status() == 200
@@ -1500,40 +1500,40 @@ test "a release isn't extended while its currency has another coin, but runs on 
 test "a release from before currencies had coins is only extended once its coin is set" {
   with_older_store(old_header, old_journal, admin => {
     id = admin.get("/branches/deira/card").text_at("release")
-    refusal = extend(admin, id, midnight(20))
+    refusal = extend(admin, id, date(20))
     expect refusal.status() == 409 and refusal.text_at("error") == "no_coin"
 
     expect set_coin(admin, "AED", "5").status() == 201
-    expect extend(admin, id, midnight(20)).status() == 200
+    expect extend(admin, id, date(20)).status() == 200
   })
 }
 
 test "an extended release's promotions keep their own times" {
   with_server(() => {
-    (_, id) = office_in_march("12-10 00:00")
-    set_clock(dubai("12-09 12:00"))
+    (_, id) = office_in_march(date(10, month: 12))
+    set_clock(date(9, "12:00", month: 12))
     (manager, agent) = (log_in("mara"), log_in("ana"))
-    expect extend(manager, id, dubai("12-20 00:00")).status() == 200
+    expect extend(manager, id, date(20, month: 12)).status() == 200
     expect agent.get("/branches/deira/card").text_at("expires_local")
       == "16 Dec 2027 00:00 (UTC+04:00)"
 
-    wait_past(dubai("12-17 12:00"))
+    wait_past(date(17, "12:00", month: 12))
     quote = ask(agent, "cash=1000")
     expect quote.json_at("methods.1.quote.delivers") == "15300.00"
     expect quote.text_at("methods.1.quote.promotion") == "Pasko"
-    expect quote.text_at("expires_local") == "20 Dec 2027 00:00 (UTC+04:00)"
+    expect quote.text_at("expires_local") == "20 Dec 2027 04:00 (UTC+04:00)"
   })
 }
 
 test "an extension needs a manager, a later end and a release that isn't withdrawn" {
   with_server(() => {
     (office, id) = office_in_march()
-    wait_past(dubai("03-07 10:00"))
-    (manager, later) = (office.manager, dubai("03-10 00:00"))
+    wait_past(date(7, "10:00"))
+    (manager, later) = (office.manager, date(10))
     before = manager.get("/releases/{id}").body
     for client in [office.pricer, office.agent] { expect extend(client, id, later).status() == 403 }
 
-    bad_ends = [dubai("03-08 00:00"), dubai("03-07 23:00"), "9999-12-31T23:00:00-04:00", "soon"]
+    bad_ends = [date(8), date(7, "23:00"), "9999-12-31T23:00:00-04:00", "soon"]
     var refusals = bad_ends.map(ends => extend(manager, id, ends))
     for body in [`{}`, `{"ends":null}`, ""] {
       refusals.push(manager.post("/releases/{id}/extend", body))
@@ -1556,17 +1556,17 @@ test "an extension needs a manager, a later end and a release that isn't withdra
 test "a release can be extended before it starts and again, and then withdrawn" {
   with_server(() => {
     (office, id) = office_in_march()
-    expect extend(office.manager, id, dubai("03-10 00:00")).text_at("extended.by") == "mara"
-    expect extend(office.admin, id, dubai("03-12 00:00")).text_at("extended.by") == "root"
-    wait_past(dubai("03-01 07:59"))
+    expect extend(office.manager, id, date(10)).text_at("extended.by") == "mara"
+    expect extend(office.admin, id, date(12)).text_at("extended.by") == "root"
+    wait_past(date(1, "07:59"))
     expect office.expiry() == "no_release"
 
     kill()
     start([])
-    wait_past(dubai("03-01 08:00"))
-    expect office.expiry() == "12 Mar 2027 00:00 (UTC+04:00)"
+    wait_past(date(1, "08:00"))
+    expect office.expiry() == "12 Mar 2027 04:00 (UTC+04:00)"
 
-    wait_past(dubai("03-11 12:00"))
+    wait_past(date(11, "12:00"))
     withdrawal = office.manager.post("/releases/{id}/withdraw", "")
     expect withdrawal.status() == 200 and withdrawal.text_at("extended.by") == "root"
     expect office.expiry() == "no_release"
@@ -1576,35 +1576,34 @@ test "a release can be extended before it starts and again, and then withdrawn" 
 test "an extension that runs into another release at one branch reaches none of them" {
   with_server(() => {
     (office, id) = office_in_march()
-    next = release_between(office, "03-09 00:00", "03-11 00:00", ["satwa"]).text_at("id")
-    wait_past(dubai("03-07 10:00"))
+    next = release_between(office, date(9), date(11), ["satwa"]).text_at("id")
+    wait_past(date(7, "10:00"))
     before = office.pricer.get("/releases/{id}").body
-    for ends in ["03-09 00:01", "03-11 00:00", "03-12 00:00"] {
-      refusal = extend(office.manager, id, dubai(ends))
+    for ends in [date(9, "00:01"), date(11), date(12)] {
+      refusal = extend(office.manager, id, ends)
       expect refusal.status() == 409 and refusal.text_at("error") == "overlap"
       expect refusal.text_at("field") == "branches[1]"
     }
 
     expect office.pricer.get("/releases/{id}").body == before
-    expect office.expiry() == "8 Mar 2027 00:00 (UTC+04:00)"
+    expect office.expiry() == "8 Mar 2027 04:00 (UTC+04:00)"
 
     // The two may touch, and a withdrawn one is no longer in the way.
-    expect extend(office.manager, id, dubai("03-09 00:00")).status() == 200
+    expect extend(office.manager, id, date(9)).status() == 200
     expect office.manager.post("/releases/{next}/withdraw", "").status() == 200
-    expect extend(office.manager, id, dubai("03-12 00:00")).status() == 200
-    expect release_between(office, "03-11 00:00", "03-13 00:00", ["deira"]).text_at("error")
-      == "overlap"
+    expect extend(office.manager, id, date(12)).status() == 200
+    expect release_between(office, date(11), date(13), ["deira"]).text_at("error") == "overlap"
   })
 }
 
 test "a release that has ended isn't extended over the time when there was no card" {
   with_server(() => {
     (office, id) = office_in_march()
-    wait_past(dubai("03-08 09:00"))
-    refusal = extend(office.manager, id, dubai("03-10 00:00"))
+    wait_past(date(8, "09:00"))
+    refusal = extend(office.manager, id, date(10))
     expect refusal.status() == 409 and refusal.text_at("error") == "already_over"
     expect office.expiry() == "no_release"
-    expect ask_at(office.pricer, dubai("03-08 08:00")).text_at("error") == "no_release"
+    expect ask_at(office.pricer, date(8, "08:00")).text_at("error") == "no_release"
   })
 }
 
@@ -1612,17 +1611,17 @@ test "a past quote expires when the card of its moment did, however often the en
   with_server(() => {
     (office, id) = office_in_march()
     var quotes = List<Reply>()
-    for (when, ends) in [("03-07 10:00", "03-10 00:00"), ("03-09 10:00", "03-12 00:00")] {
-      wait_past(dubai(when))
+    for (when, ends) in [(date(7, "10:00"), date(10)), (date(9, "10:00"), date(12))] {
+      wait_past(when)
       quotes.push(ask(office.agent, "cash=1000"))
       wait(1s)
-      expect extend(office.manager, id, dubai(ends)).status() == 200
+      expect extend(office.manager, id, ends).status() == 200
       wait(1s)
       quotes.push(ask(office.agent, "cash=1000"))
     }
 
     expect quotes.map(it => it.text_at("expires_local"))
-      == [8, 10, 10, 12].map(day => "{day} Mar 2027 00:00 (UTC+04:00)")
+      == [8, 10, 10, 12].map(day => "{day} Mar 2027 04:00 (UTC+04:00)")
 
     kill()
     start([])
@@ -1638,7 +1637,7 @@ test "of an extension and a new release that want the same day at once, only one
     draft = office.draft(sample_table)
     id = schedule(office.manager, draft, none, 5, ["deira", "satwa"]).text_at("id")
     statuses = simulate(only: [], () => tasks.map_index(2, i => match i {
-      0 => extend(office.manager, id, midnight(7)).status()
+      0 => extend(office.manager, id, date(7)).status()
       else => schedule(office.admin, draft, 6, 9, ["satwa"]).status()
     }))
 
@@ -1653,7 +1652,7 @@ test "an extension that's sent while its coin changes is either saved whole or r
     id = schedule(office.manager, office.draft(sample_table), none, 5, ["deira", "satwa"])
       .text_at("id")
     replies = simulate(only: [], () => tasks.map_index(2, i => match i {
-      0 => extend(office.manager, id, midnight(7))
+      0 => extend(office.manager, id, date(7))
       else => set_coin(office.admin, "AED", "0.5")
     }))
 
@@ -1670,13 +1669,13 @@ test "extensions that are sent together never shorten a release, or undo its wit
       .text_at("id")
     statuses = simulate(
       only: [],
-      () => tasks.map_index(2, i => extend(office.manager, id, midnight(6 + i)).status()),
+      () => tasks.map_index(2, i => extend(office.manager, id, date(6 + i)).status()),
     )
     expect statuses == [200, 200] or statuses == [400, 200]
     expect office.expiry() == "7 Mar 2027 04:00 (UTC+04:00)"
 
     last = simulate(only: [], () => tasks.map_index(2, i => match i {
-      0 => extend(office.manager, id, midnight(8)).status()
+      0 => extend(office.manager, id, date(8)).status()
       else => office.admin.post("/releases/{id}/withdraw", "").status()
     }))
 
@@ -1691,15 +1690,15 @@ test "whatever fails, a new end reaches both branches or neither, and a retry is
     office = open_office()
     id = schedule(office.manager, office.draft(sample_table), none, 20, ["deira", "satwa"])
       .text_at("id")
-    wait_past(midnight(10))  // A clock that jumps back then still finds it started.
+    wait_past(date(10))  // A clock that jumps back then still finds it started.
     manager = office.manager.with_header("idempotency-key", "longer")
-    reply = simulate(() => extend(manager, id, midnight(25)))
+    reply = simulate(() => extend(manager, id, date(25)))
 
     is_saved = office.pricer.get("/releases/{id}").contains("extended")
     if reply.end is :status(200) { expect is_saved }
     expect office.expiry() == "{if is_saved { 25 } else { 20 }} Mar 2027 04:00 (UTC+04:00)"
 
-    expect extend(manager, id, midnight(25)).status() == 200
+    expect extend(manager, id, date(25)).status() == 200
     expect office.expiry() == "25 Mar 2027 04:00 (UTC+04:00)"
   })
 }
@@ -1723,7 +1722,7 @@ test "an agent can't tell that there's a draft, another branch or another branch
 
     id = made.text_at(if secret == "branch" { "code" } else { "id" })
     for outsider in [office.agent, anonymous()] {
-      _ = extend(outsider, id, midnight(12))
+      _ = extend(outsider, id, date(12))
       _ = outsider.post("/releases/{id}/withdraw", "")
     }
 
@@ -1757,7 +1756,7 @@ fn set_up_branch(name: Str) -> Customer {
   draft = pricer.post("/drafts", march.replace("March", name)).text_at("id")
   _ = schedule(manager, draft, none, 5, [code, "{code}-kiosk"])
   _ = manager.post("/releases/{schedule(manager, draft, 5, 9, [code]).text_at("id")}/withdraw", "")
-  _ = extend(manager, schedule(manager, draft, 10, 12, [code]).text_at("id"), midnight(14))
+  _ = extend(manager, schedule(manager, draft, 10, 12, [code]).text_at("id"), date(14))
   _ = pricer.put("/drafts/{pricer.post("/drafts", march).text_at("id")}?revision=1", april)
 
   Customer {

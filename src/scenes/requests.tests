@@ -4,14 +4,11 @@ import time
 import server/scenarios { Reply, TestClient, anonymous, as_user, wait }
 import ../access { Role }
 
-// Scenes begin at 09:00 on 1 March.
-pub fn midnight(day: Int) -> Text { "2027-03-{day.zero_pad(2)}T00:00:00.000Z" }
-
-// A time on a day of December 2027, in Dubai.
-pub fn december(day: Int, clock: Str) -> Text { "2027-12-{day}T{clock}:00+04:00" }
-
-// A time in 2027 in Dubai, from its month, day and clock, such as "03-08 00:00".
-pub fn dubai(when: Str) -> Text { "2027-{when.replace(" ", "T")}:00+04:00" }
+// A time in 2027, in UTC, as the server writes one. Scenes begin just after `date(1, "09:00")`, and
+// their branches are in Dubai, where it's four hours later.
+pub fn date(day: Int, clock: Str = "00:00", month: Int = 3) -> Text {
+  "2027-{month.zero_pad(2)}-{day.zero_pad(2)}T{clock}:00.000Z"
+}
 
 // The server's clock can be a millisecond behind the scene's, so cards.tests has the exact moments.
 pub fn wait_past(text: Str) {
@@ -59,8 +56,8 @@ pub fn schedule(
   revision: Int = 1,
 ) -> Reply {
   var plan = json.object().put("draft", draft).put("revision", revision).put("branches", codes)
-  if starts is some(day) { plan = plan.put("starts", midnight(day)) }
-  client.post("/releases", plan.put("ends", midnight(ends)).finish())
+  if starts is some(day) { plan = plan.put("starts", date(day)) }
+  client.post("/releases", plan.put("ends", date(ends)).finish())
 }
 
 pub fn extend(client: TestClient, id: Str, ends: Str) -> Reply {
