@@ -8,7 +8,7 @@ import server/two_worlds
 import ./scenes/office { Office, office_with, open_office }
 import ./scenes/requests {
   add_user, ask, ask_at, coin_line, date, extend, log_in, offer_in, outline, put_branch, schedule,
-  set_clock, set_coin, slip, wait_past,
+  set_clock, set_coin, slip, wait_past, withdraw,
 }
 import ./scenes/tables {
   april, fives_table, march, pair, sample_table, trap, with_coin, with_payout_step,
@@ -275,7 +275,7 @@ test "pricing staff can't fill the store with drafts, and prices still go out at
     expect office.pricer.put("/drafts/{ids[0]}?revision=1", april).status() == 200
     var last = ids[1]
     for code in ["deira", "satwa"] {
-      expect schedule(office.manager, last, none, 9, [code]).status() == 201
+      expect schedule(office.manager, last, none, date(9), [code]).status() == 201
       expect office.pricer.delete("/drafts/{last}").status() == 204
       last = office.draft(april)
     }
@@ -289,11 +289,11 @@ test "a manager releases the revision that they saw, and later edits don't reach
   with_server(() => {
     office = open_office()
     draft = office.draft(march)
-    expect schedule(office.pricer, draft, 2, 5).status() == 403
-    id = schedule(office.manager, draft, 2, 5).text_at("id")
+    expect schedule(office.pricer, draft, date(2), date(5)).status() == 403
+    id = schedule(office.manager, draft, date(2), date(5)).text_at("id")
 
     expect office.pricer.put("/drafts/{draft}?revision=1", april).status() == 200
-    expect schedule(office.manager, draft, 5, 9).text_at("error") == "draft_changed"
+    expect schedule(office.manager, draft, date(5), date(9)).text_at("error") == "draft_changed"
     expect office.pricer.delete("/drafts/{draft}").status() == 204
 
     release = office.pricer.get("/releases/{id}")
@@ -309,7 +309,7 @@ test "a deleted draft can't come back with other prices under the revision that 
     expect office.pricer.delete("/drafts/{draft}").status() == 204
     expect office.pricer.put("/drafts/{draft}?revision={each(0, 1)}", april).status() == 404
     expect office.draft(april) != draft
-    expect schedule(office.manager, draft, 2, 5).status() == 404
+    expect schedule(office.manager, draft, date(2), date(5)).status() == 404
   })
 }
 
@@ -319,15 +319,17 @@ test "a release with a bad time or branch is refused whole" {
     (manager, draft) = (office.manager, office.draft(march))
     expect put_branch(manager, "central", "HKD").status() == 201
 
-    expect schedule(manager, draft, 1, 5).status() == 400
-    expect schedule(manager, draft, 5, 5).status() == 400
-    expect schedule(manager, draft, none, 1).status() == 400
-    expect schedule(manager, draft, 2, 5, []).status() == 400
-    expect schedule(manager, draft, 2, 5, ["deira", "deira"]).status() == 400
-    expect schedule(manager, draft, 2, 5, ["deira", "nowhere"]).text_at("field") == "branches[1]"
-    expect schedule(manager, draft, 2, 5, ["deira", "central"]).text_at("error") == "wrong_currency"
+    expect schedule(manager, draft, date(1), date(5)).status() == 400
+    expect schedule(manager, draft, date(5), date(5)).status() == 400
+    expect schedule(manager, draft, none, date(1)).status() == 400
+    expect schedule(manager, draft, date(2), date(5), []).status() == 400
+    expect schedule(manager, draft, date(2), date(5), ["deira", "deira"]).status() == 400
+    expect schedule(manager, draft, date(2), date(5), ["deira", "nowhere"]).text_at("field")
+      == "branches[1]"
+    expect schedule(manager, draft, date(2), date(5), ["deira", "central"]).text_at("error")
+      == "wrong_currency"
     expect manager.get("/releases").int_at("items.size") == 0
-    expect schedule(manager, draft, 2, 5).status() == 201
+    expect schedule(manager, draft, date(2), date(5)).status() == 201
   })
 }
 
@@ -335,22 +337,22 @@ test "releases may touch but not overlap, until one is withdrawn" {
   with_server(() => {
     office = open_office()
     (manager, draft) = (office.manager, office.draft(march))
-    id = schedule(manager, draft, 10, 20).text_at("id")
+    id = schedule(manager, draft, date(10), date(20)).text_at("id")
     for (starts, ends) in [(5, 11), (19, 25), (12, 18), (5, 25), (10, 20)] {
-      expect schedule(manager, draft, starts, ends).text_at("error") == "overlap"
+      expect schedule(manager, draft, date(starts), date(ends)).text_at("error") == "overlap"
     }
 
-    expect schedule(manager, draft, 10, 20, ["satwa"]).status() == 201
-    expect schedule(manager, draft, 5, 10).status() == 201
-    expect schedule(manager, draft, 20, 25).status() == 201
+    expect schedule(manager, draft, date(10), date(20), ["satwa"]).status() == 201
+    expect schedule(manager, draft, date(5), date(10)).status() == 201
+    expect schedule(manager, draft, date(20), date(25)).status() == 201
 
-    expect office.pricer.post("/releases/{id}/withdraw", "").status() == 403
-    expect manager.post("/releases/{id}/withdraw", "").text_at("withdrawn.by") == "mara"
-    expect schedule(manager, draft, 10, 20).status() == 201
+    expect withdraw(office.pricer, id).status() == 403
+    expect withdraw(manager, id).text_at("withdrawn.by") == "mara"
+    expect schedule(manager, draft, date(10), date(20)).status() == 201
 
     // Withdrawing the first again mustn't take its replacement off the calendar.
-    expect manager.post("/releases/{id}/withdraw", "").status() == 409
-    expect schedule(manager, draft, 10, 20).status() == 409
+    expect withdraw(manager, id).status() == 409
+    expect schedule(manager, draft, date(10), date(20)).status() == 409
   })
 }
 
@@ -358,7 +360,7 @@ test "a withdrawal that names a branch or a time is refused, and not made whole 
   with_server(() => {
     office = open_office()
     (manager, draft) = (office.manager, office.draft(sample_table))
-    id = schedule(manager, draft, none, 9, ["deira", "satwa"]).text_at("id")
+    id = schedule(manager, draft, none, date(9), ["deira", "satwa"]).text_at("id")
     path = "/releases/{id}/withdraw"
     for body in [`{"branches": ["deira"], "at": "2029-01-01T00:00:00Z"}`, `[]`, `{`] {
       expect manager.post(path, body).status() == 400
@@ -370,8 +372,8 @@ test "a withdrawal that names a branch or a time is refused, and not made whole 
 
     expect manager.post(path, `{}`).status() == 200
     expect office.expiry() == "no_release"
-    next = schedule(manager, draft, none, 9).text_at("id")
-    expect manager.post("/releases/{next}/withdraw", "").status() == 200
+    next = schedule(manager, draft, none, date(9)).text_at("id")
+    expect withdraw(manager, next).status() == 200
   })
 }
 
@@ -423,7 +425,10 @@ test "of two overlapping releases that are sent together, only one is scheduled"
     draft = office.draft(march)
     statuses = simulate(
       only: [],
-      () => tasks.map_index(2, i => schedule(office.manager, draft, 2 + i, 5 + i).status()),
+      () => tasks.map_index(
+        2,
+        i => schedule(office.manager, draft, date(2 + i), date(5 + i)).status(),
+      ),
     )
     expect statuses.sorted() == [201, 409]
   })
@@ -435,12 +440,12 @@ test "whatever fails, an acknowledged release is kept, and a retry doesn't repea
     office = open_office()
     draft = office.draft(march)
     manager = office.manager.with_header("idempotency-key", "march")
-    reply = simulate(() => schedule(manager, draft, none, 20, ["deira", "satwa"]))
+    reply = simulate(() => schedule(manager, draft, none, date(20), ["deira", "satwa"]))
     if reply.end is :status(201) {
       expect office.pricer.get("/releases/{reply.text_at("id")}").status() == 200
     }
 
-    expect schedule(manager, draft, none, 20, ["deira", "satwa"]).status() == 201
+    expect schedule(manager, draft, none, date(20), ["deira", "satwa"]).status() == 201
     expect office.pricer.get("/releases").int_at("items.size") == 1
   })
 }
@@ -448,8 +453,8 @@ test "whatever fails, an acknowledged release is kept, and a retry doesn't repea
 test "a card follows the calendar, and expires when its prices next change" {
   with_server(() => {
     office = open_office()
-    first = schedule(office.manager, office.draft(march), 2, 5).text_at("id")
-    second = schedule(office.manager, office.draft(april), 5, 6).text_at("id")
+    first = schedule(office.manager, office.draft(march), date(2), date(5)).text_at("id")
+    second = schedule(office.manager, office.draft(april), date(5), date(6)).text_at("id")
     expect office.agent.get("/branches/deira/card").text_at("error") == "no_release"
 
     kill()
@@ -472,9 +477,9 @@ test "a card follows the calendar, and expires when its prices next change" {
 
     wait_past(date(6))
     expect office.agent.get("/branches/deira/card").text_at("error") == "no_release"
-    expect office.manager.post("/releases/{second}/withdraw", "").text_at("error") == "already_over"
+    expect withdraw(office.manager, second).text_at("error") == "already_over"
 
-    third = schedule(office.manager, office.draft(march), none, 9).text_at("id")
+    third = schedule(office.manager, office.draft(march), none, date(9)).text_at("id")
     expect office.agent.get("/branches/deira/card").text_at("release") == third
   })
 }
@@ -483,9 +488,9 @@ test "a card follows the calendar, and expires when its prices next change" {
 test "a branch keeps its card if the clock goes back a little after a release is scheduled" {
   with_server(() => {
     office = open_office()
-    first = schedule(office.manager, office.draft(march), none, 2).text_at("id")
+    first = schedule(office.manager, office.draft(march), none, date(2)).text_at("id")
     wait_past(date(2))
-    expect schedule(office.manager, office.draft(april), none, 9).status() == 201
+    expect schedule(office.manager, office.draft(april), none, date(9)).status() == 201
 
     scenarios.move_clock(-each(2s, 59m))
     card = office.agent.get("/branches/deira/card")
@@ -496,14 +501,15 @@ test "a branch keeps its card if the clock goes back a little after a release is
 test "a branch keeps its release after a clock that ran ahead is put right" {
   with_server(() => {
     office = open_office()
-    first = schedule(office.manager, office.draft(march), none, 2).text_at("id")
+    first = schedule(office.manager, office.draft(march), none, date(2)).text_at("id")
     scenarios.move_clock(24h)
-    expect schedule(office.manager, office.draft(april), 5, 9).status() == 201
+    expect schedule(office.manager, office.draft(april), date(5), date(9)).status() == 201
 
     scenarios.move_clock(-24h)
     card = office.agent.get("/branches/deira/card")
     expect card.status() == 200 and card.text_at("release") == first
-    expect schedule(office.manager, office.draft(april), none, 2).text_at("error") == "overlap"
+    expect schedule(office.manager, office.draft(april), none, date(2)).text_at("error")
+      == "overlap"
   })
 }
 
@@ -511,10 +517,10 @@ test "each branch has its own edition, and an agent sees only theirs" {
   with_server(() => {
     office = open_office()
     expect put_branch(office.manager, "deira-2").status() == 201
-    expect schedule(office.manager, office.draft(april), none, 9, ["deira-2", "satwa"]).status()
-      == 201
+    draft = office.draft(april)
+    expect schedule(office.manager, draft, none, date(9), ["deira-2", "satwa"]).status() == 201
     expect office.agent.get("/branches/deira/card").status() == 404
-    expect schedule(office.manager, office.draft(march), none, 2).status() == 201
+    expect schedule(office.manager, office.draft(march), none, date(2)).status() == 201
 
     card = office.agent.get("/branches/deira/card")
     expect card.text_at("prices.name") == "March" and card.text_at("expires_at") == date(2)
@@ -527,15 +533,15 @@ test "each branch has its own edition, and an agent sees only theirs" {
 test "cards that are fetched while a release is replaced are wholly old or wholly new" {
   with_server(() => {
     office = open_office()
-    old_id = schedule(office.manager, office.draft(march), none, 9).text_at("id")
+    old_id = schedule(office.manager, office.draft(march), none, date(9)).text_at("id")
     old_card = office.agent.get("/branches/deira/card")
     draft = office.draft(april)
 
     replies = simulate(only: [], () => tasks.map_index(4, i => {
       if i > 0 { return office.agent.get("/branches/deira/card") }
-      expect office.manager.post("/releases/{old_id}/withdraw", "").status() == 200
+      expect withdraw(office.manager, old_id).status() == 200
       expect office.agent.get("/branches/deira/card").text_at("error") == "no_release"
-      expect schedule(office.manager, draft, none, 2).status() == 201
+      expect schedule(office.manager, draft, none, date(2)).status() == 201
       office.agent.get("/branches/deira/card")
     }))
 
@@ -610,7 +616,8 @@ fn check_against_list(actions: [Action]) {
         // A fast clock shows the day before the release starts, and is then put right.
         fast_by = if clock is :fast and delay > 0 { 24h * (delay - 1) } else { 0s }
         scenarios.move_clock(fast_by)
-        reply = schedule(admin, draft, if delay > 0 { some(starts) } else { none }, ends, codes)
+        start_time = if delay > 0 { some(date(starts)) } else { none }
+        reply = schedule(admin, draft, start_time, date(ends), codes)
         scenarios.move_clock(-fast_by)
 
         expect reply.status() == if is_taken { 409 } else { 201 }
@@ -639,14 +646,13 @@ fn check_against_list(actions: [Action]) {
       :withdraw(age) => {
         edit booking = bookings.get(bookings.size - 1 - age) else continue
         is_over = booking.is_withdrawn or booking.ends <= today
-        expect admin.post("/releases/{booking.id}/withdraw", "").status()
-          == if is_over { 409 } else { 200 }
+        expect withdraw(admin, booking.id).status() == if is_over { 409 } else { 200 }
         if not is_over { booking.is_withdrawn = true }
       }
       :change_coin => {
         coin = if coin == "0.250" { "0.500" } else { "0.250" }
         expect set_coin(admin, "AED", coin).status() == 200
-        expect schedule(admin, draft, 30, 31).text_at("error") == "wrong_coin"
+        expect schedule(admin, draft, date(30), date(31)).text_at("error") == "wrong_coin"
         draft = admin.post("/drafts", with_coin(sample_table, coin)).text_at("id")
       }
       :next_day => {
@@ -724,11 +730,8 @@ test "an extension fills a gap up to the next release, and holds that time again
 test "a release can end at the last moment that can be written" {
   with_server(() => {
     office = open_office()
-    plan =
-      json.object().put("draft", office.draft(march)).put("revision", 1).put("branches", ["deira"])
-    expect office.manager.post("/releases", plan.put("ends", "9999-12-31T23:59:59Z").finish())
-        .status()
-      == 201
+    draft = office.draft(march)
+    expect schedule(office.manager, draft, none, "9999-12-31T23:59:59Z").status() == 201
     wait_past(date(4))
     expect office.agent.get("/branches/deira/card").text_at("expires_at")
       == "9999-12-31T23:59:59.000Z"
@@ -740,8 +743,7 @@ test "a time is refused if it couldn't be sent back in RFC 3339" {
     office = open_office()
     draft = office.draft(march)
     too_late = "9999-12-31T23:59:59-05:00"  // In UTC, this is in the year 10000.
-    plan = json.object().put("draft", draft).put("revision", 1).put("branches", ["deira"])
-    expect office.manager.post("/releases", plan.put("ends", too_late).finish()).status() == 400
+    expect schedule(office.manager, draft, none, too_late).status() == 400
     expect office.pricer.get("/drafts/{draft}/preview?at={too_late}").status() == 400
 
     table = each(
@@ -784,14 +786,14 @@ test "nothing is released until a manager has set its own currency's coin" {
     office = open_office(has_coin: false)
     expect set_coin(office.manager, "USD", "0.25").status() == 201
     draft = office.draft(sample_table)
-    refusal = schedule(office.manager, draft, none, 9)
+    refusal = schedule(office.manager, draft, none, date(9))
     expect refusal.status() == 409 and refusal.text_at("error") == "no_coin"
     expect office.agent.get("/branches/deira/card").text_at("error") == "no_release"
 
     expect set_coin(office.pricer, "AED", "0.25").status() == 403
     expect set_coin(office.manager, "AED", "0.25").status() == 201
     expect set_coin(office.manager, "AED", "0.25").status() == 200
-    expect schedule(office.manager, draft, none, 9).status() == 201
+    expect schedule(office.manager, draft, none, date(9)).status() == 201
     card = office.agent.get("/branches/deira/card")
     expect card.json_at("prices.methods.0.examples.0.quote.payment") == "81.000"
     expect office.agent.get("/branches/deira/card.html").contains(coin_line("AED 0.25"))
@@ -803,7 +805,7 @@ test "a draft with another coin can be read, corrected and deleted, but not rele
     office = open_office(has_coin: false)
     (draft, spare) = (office.draft(fives_table), office.draft(fives_table))
     expect set_coin(office.manager, "AED", "0.25").status() == 201
-    refusal = schedule(office.manager, draft, none, 9)
+    refusal = schedule(office.manager, draft, none, date(9))
     expect refusal.status() == 409 and refusal.text_at("error") == "wrong_coin"
     expect refusal.text_at("message") == "The currency's smallest coin is 0.250."
 
@@ -812,7 +814,7 @@ test "a draft with another coin can be read, corrected and deleted, but not rele
     expect office.pricer.delete("/drafts/{spare}").status() == 204
     expect office.pricer.put("/drafts/{draft}?revision=1", fives_table).status() == 409
     expect office.pricer.put("/drafts/{draft}?revision=1", sample_table).status() == 200
-    expect schedule(office.manager, draft, none, 9, revision: 2).status() == 201
+    expect schedule(office.manager, draft, none, date(9), revision: 2).status() == 201
   })
 }
 
@@ -820,7 +822,7 @@ test "a release runs on with its own coin, and the next one needs the new coin" 
   with_server(() => {
     office = open_office()
     draft = office.draft(sample_table)
-    expect schedule(office.manager, draft, none, 2).status() == 201
+    expect schedule(office.manager, draft, none, date(2)).status() == 201
     before = office.agent.get("/branches/deira/card")
     expect set_coin(office.manager, "AED", "0.5").status() == 200
 
@@ -829,11 +831,11 @@ test "a release runs on with its own coin, and the next one needs the new coin" 
     expect card.json_at("prices.methods.0.examples.3.quote.payment") == "1320.750"
     expect office.agent.get("/branches/deira/card.html").contains(coin_line("AED 0.25"))
 
-    refusal = schedule(office.manager, draft, 2, 3)
+    refusal = schedule(office.manager, draft, date(2), date(3))
     expect refusal.status() == 409 and refusal.text_at("error") == "wrong_coin"
     expect office.pricer.put("/drafts/{draft}?revision=1", with_coin(sample_table, "0.5")).status()
       == 200
-    expect schedule(office.manager, draft, 2, 3, revision: 2).status() == 201
+    expect schedule(office.manager, draft, date(2), date(3), revision: 2).status() == 201
 
     wait_past(date(2))
     next = office.agent.get("/branches/deira/card")
@@ -849,7 +851,7 @@ test "a table that's sent while its coin changes is either saved whole or refuse
     draft = office.draft(sample_table)
     replies = simulate(only: [], () => tasks.map_index(3, i => match i {
       0 => set_coin(office.manager, "AED", "0.5")
-      1 => schedule(office.manager, draft, none, 9)
+      1 => schedule(office.manager, draft, none, date(9))
       else => office.pricer.post("/drafts", sample_table)
     }))
 
@@ -884,9 +886,9 @@ test "a release from before currencies had coins runs on, and can be withdrawn" 
     expect admin.get("/branches/deira/card.html").contains(coin_line("AED 5"))
 
     expect admin.get("/currencies").int_at("items.size") == 0
-    refusal = schedule(admin, admin.get("/drafts").text_at("items.0.id"), 9, 10)
+    refusal = schedule(admin, admin.get("/drafts").text_at("items.0.id"), date(9), date(10))
     expect refusal.status() == 409 and refusal.text_at("error") == "no_coin"
-    expect admin.post("/releases/{card.text_at("release")}/withdraw", "").status() == 200
+    expect withdraw(admin, card.text_at("release")).status() == 200
   })
 }
 
@@ -894,7 +896,7 @@ test "the README's table prints as a page" {
   with_server(() => {
     office = open_office()
     draft = office.draft(sample_table.replace("Dubai standard", "<i>Dubai"))
-    expect schedule(office.manager, draft, none, 9).status() == 201
+    expect schedule(office.manager, draft, none, date(9)).status() == 201
     expect office.agent.get("/branches/satwa/card.html").status() == 403
 
     html = office.agent.get("/branches/deira/card.html").body
@@ -913,7 +915,7 @@ test "a printed card shows all of an example's working, and each of a promotion'
     draft = office.draft(
       march.replace(`"fee_off":15`, terms).replace(`"fee":10`, `"fee":10,"fee_percent":1.5`)
     )
-    expect schedule(office.manager, draft, none, 9).status() == 201
+    expect schedule(office.manager, draft, none, date(9)).status() == 201
     wait_past(date(3))
 
     // (330 - 10) × 15.5 + 40 = 5,000
@@ -942,7 +944,7 @@ test "a name that runs from right to left doesn't reorder the rest of its line" 
 
     // Every name in the table begins with the same word.
     table = sample_table.replace(`"name": "`, "\"name\": \"{eid} ")
-    expect schedule(office.manager, office.draft(table), none, 9).status() == 201
+    expect schedule(office.manager, office.draft(table), none, date(9)).status() == 201
 
     (_, body) = office.agent.get("/branches/deira/card.html").body.cut_text("</title>")
     html = body else panic("the page has a title")
@@ -1030,7 +1032,7 @@ test "a payment that delivers nothing is never quoted" {
       == "out_of_reach, nearest 2954.750 for 45000.00"
 
     useless = office.draft(with_payout_step(50_000))
-    expect schedule(office.manager, useless, none, 9, ["satwa"]).status() == 201
+    expect schedule(office.manager, useless, none, date(9), ["satwa"]).status() == 201
     expect outline(office.pricer.get("/branches/satwa/quote?cash=3000"), 0) == "too_little"
   })
 }
@@ -1115,12 +1117,15 @@ test "a saved release that lists a method twice runs on, but gets no more branch
     expect ask(admin, "cash=1000&method=GCash").int_at("methods.size") == 2
 
     (id, draft) = (card.text_at("release"), admin.get("/drafts").text_at("items.0.id"))
-    for refusal in [schedule(admin, draft, none, 9, ["karama"]), extend(admin, id, date(20))] {
+    for refusal in [
+      schedule(admin, draft, none, date(9), ["karama"]),
+      extend(admin, id, date(20)),
+    ] {
       expect refusal.status() == 400 and refusal.contains("a method twice")
     }
 
     expect admin.get("/branches/deira/card").text_at("expires_at") == date(9)
-    expect admin.post("/releases/{id}/withdraw", "").status() == 200
+    expect withdraw(admin, id).status() == 200
   })
 }
 
@@ -1156,7 +1161,7 @@ test "a quote is for whoever may fetch the card, while there is one" {
     expect ask(anonymous(), "cash=500").status() == 401
 
     id = ask(office.pricer, "cash=500").text_at("release")
-    expect office.manager.post("/releases/{id}/withdraw", "").status() == 200
+    expect withdraw(office.manager, id).status() == 200
     refusal = ask(office.agent, "cash=500")
     expect refusal.status() == 404 and refusal.text_at("error") == "no_release"
   })
@@ -1288,17 +1293,13 @@ test "pricing staff get the quote that a branch would have given at a past time"
     drafts = [sample_table, sample_table.replace(`"rate": 15.3}`, `"rate": 15.4}`)].map(
       table => office.draft(table)
     )
-    plan = json.object()
-      .put("revision", 1)
-      .put("branches", ["deira"])
-      .put("ends", "2028-01-01T00:00:00+04:00")
-    first_plan = plan.put("draft", drafts[0]).put("starts", "2027-12-15T08:00:00+04:00")
-    first = office.manager.post("/releases", first_plan.finish()).text_at("id")
+    new_year = "2028-01-01T00:00:00+04:00"
+    first = schedule(office.manager, drafts[0], "2027-12-15T08:00:00+04:00", new_year).text_at("id")
 
     wait_past(date(16, "06:00", month: 12))
-    withdrawn_at = office.manager.post("/releases/{first}/withdraw", "").text_at("withdrawn.at")
-    second_plan = plan.put("draft", drafts[1]).put("starts", date(16, "07:00", month: 12))
-    second = office.manager.post("/releases", second_plan.finish()).text_at("id")
+    withdrawn_at = withdraw(office.manager, first).text_at("withdrawn.at")
+    second =
+      schedule(office.manager, drafts[1], date(16, "07:00", month: 12), new_year).text_at("id")
 
     wait_past(date(16, "08:00", month: 12))
     expect set_coin(office.manager, "AED", "0.5").status() == 200
@@ -1366,8 +1367,8 @@ test "quotes that are asked for while a release is replaced are wholly old or wh
     replies = simulate(only: [], () => tasks.map_index(4, i => {
       if i == 1 { return ask_at(office.pricer, old_quote.text_at("issued_at")) }
       if i > 1 { return ask(office.agent, "cash=1000") }
-      expect office.manager.post("/releases/{old_id}/withdraw", "").status() == 200
-      expect schedule(office.manager, draft, none, 2).status() == 201
+      expect withdraw(office.manager, old_id).status() == 200
+      expect schedule(office.manager, draft, none, date(2)).status() == 201
       ask(office.agent, "cash=1000")
     }))
 
@@ -1382,17 +1383,13 @@ test "quotes that are asked for while a release is replaced are wholly old or wh
   })
 }
 
-fn release_between(office: Office, starts: Str, ends: Str, codes: List<Text>) -> Reply {
-  plan = json.object().put("draft", office.draft(sample_table)).put("revision", 1)
-  times = plan.put("starts", starts).put("ends", ends)
-  office.manager.post("/releases", times.put("branches", codes).finish())
-}
-
 // Opens the office on 28 February, and releases the sample table to both branches from 1 March.
 fn office_in_march(ends: Text = date(8)) -> (Office, Text) {
   set_clock(date(28, "12:00", month: 2))
   office = open_office()
-  (office, release_between(office, date(1, "08:00"), ends, ["deira", "satwa"]).text_at("id"))
+  draft = office.draft(sample_table)
+  release = schedule(office.manager, draft, date(1, "08:00"), ends, ["deira", "satwa"])
+  (office, release.text_at("id"))
 }
 
 test "a manager puts off a release's end, and its cards, quotes and slips run until the new one" {
@@ -1477,7 +1474,8 @@ test "a release isn't extended while its currency has another coin, but runs on 
     office = open_office()
     manager = office.manager
     expect set_coin(manager, "AED", "5").status() == 200
-    id = schedule(manager, office.draft(coarse_table), none, 2, ["deira", "satwa"]).text_at("id")
+    id = schedule(manager, office.draft(coarse_table), none, date(2), ["deira", "satwa"])
+      .text_at("id")
     prices = office.agent.get("/branches/deira/card").json_at("prices")
     expect set_coin(manager, "AED", "0.25").status() == 200
 
@@ -1493,7 +1491,7 @@ test "a release isn't extended while its currency has another coin, but runs on 
     expect set_coin(manager, "AED", "5").status() == 200
     expect extend(manager, id, next_year).status() == 200
     expect set_coin(manager, "AED", "0.25").status() == 200
-    expect manager.post("/releases/{id}/withdraw", "").status() == 200
+    expect withdraw(manager, id).status() == 200
   })
 }
 
@@ -1546,7 +1544,7 @@ test "an extension needs a manager, a later end and a release that isn't withdra
     expect extend(manager, "unknown", later).status() == 404
     expect manager.get("/releases/{id}").body == before
 
-    expect manager.post("/releases/{id}/withdraw", "").status() == 200
+    expect withdraw(manager, id).status() == 200
     too_late = extend(manager, id, later)
     expect too_late.status() == 409 and too_late.text_at("error") == "already_over"
     expect office.expiry() == "no_release"
@@ -1567,7 +1565,7 @@ test "a release can be extended before it starts and again, and then withdrawn" 
     expect office.expiry() == "12 Mar 2027 04:00 (UTC+04:00)"
 
     wait_past(date(11, "12:00"))
-    withdrawal = office.manager.post("/releases/{id}/withdraw", "")
+    withdrawal = withdraw(office.manager, id)
     expect withdrawal.status() == 200 and withdrawal.text_at("extended.by") == "root"
     expect office.expiry() == "no_release"
   })
@@ -1576,7 +1574,8 @@ test "a release can be extended before it starts and again, and then withdrawn" 
 test "an extension that runs into another release at one branch reaches none of them" {
   with_server(() => {
     (office, id) = office_in_march()
-    next = release_between(office, date(9), date(11), ["satwa"]).text_at("id")
+    draft = office.draft(sample_table)
+    next = schedule(office.manager, draft, date(9), date(11), ["satwa"]).text_at("id")
     wait_past(date(7, "10:00"))
     before = office.pricer.get("/releases/{id}").body
     for ends in [date(9, "00:01"), date(11), date(12)] {
@@ -1590,9 +1589,9 @@ test "an extension that runs into another release at one branch reaches none of 
 
     // The two may touch, and a withdrawn one is no longer in the way.
     expect extend(office.manager, id, date(9)).status() == 200
-    expect office.manager.post("/releases/{next}/withdraw", "").status() == 200
+    expect withdraw(office.manager, next).status() == 200
     expect extend(office.manager, id, date(12)).status() == 200
-    expect release_between(office, date(11), date(13), ["deira"]).text_at("error") == "overlap"
+    expect schedule(office.manager, draft, date(11), date(13)).text_at("error") == "overlap"
   })
 }
 
@@ -1635,10 +1634,10 @@ test "of an extension and a new release that want the same day at once, only one
   with_server(() => {
     office = open_office()
     draft = office.draft(sample_table)
-    id = schedule(office.manager, draft, none, 5, ["deira", "satwa"]).text_at("id")
+    id = schedule(office.manager, draft, none, date(5), ["deira", "satwa"]).text_at("id")
     statuses = simulate(only: [], () => tasks.map_index(2, i => match i {
       0 => extend(office.manager, id, date(7)).status()
-      else => schedule(office.admin, draft, 6, 9, ["satwa"]).status()
+      else => schedule(office.admin, draft, date(6), date(9), ["satwa"]).status()
     }))
 
     expect statuses == [200, 409] or statuses == [409, 201]
@@ -1649,7 +1648,7 @@ test "of an extension and a new release that want the same day at once, only one
 test "an extension that's sent while its coin changes is either saved whole or refused" {
   with_server(() => {
     office = open_office()
-    id = schedule(office.manager, office.draft(sample_table), none, 5, ["deira", "satwa"])
+    id = schedule(office.manager, office.draft(sample_table), none, date(5), ["deira", "satwa"])
       .text_at("id")
     replies = simulate(only: [], () => tasks.map_index(2, i => match i {
       0 => extend(office.manager, id, date(7))
@@ -1665,7 +1664,7 @@ test "an extension that's sent while its coin changes is either saved whole or r
 test "extensions that are sent together never shorten a release, or undo its withdrawal" {
   with_server(() => {
     office = open_office()
-    id = schedule(office.manager, office.draft(sample_table), none, 5, ["deira", "satwa"])
+    id = schedule(office.manager, office.draft(sample_table), none, date(5), ["deira", "satwa"])
       .text_at("id")
     statuses = simulate(
       only: [],
@@ -1676,7 +1675,7 @@ test "extensions that are sent together never shorten a release, or undo its wit
 
     last = simulate(only: [], () => tasks.map_index(2, i => match i {
       0 => extend(office.manager, id, date(8)).status()
-      else => office.admin.post("/releases/{id}/withdraw", "").status()
+      else => withdraw(office.admin, id).status()
     }))
 
     expect last == [200, 200] or last == [409, 200]
@@ -1688,7 +1687,7 @@ test "whatever fails, a new end reaches both branches or neither, and a retry is
   set_time_limit(5m)
   with_server(() => {
     office = open_office()
-    id = schedule(office.manager, office.draft(sample_table), none, 20, ["deira", "satwa"])
+    id = schedule(office.manager, office.draft(sample_table), none, date(20), ["deira", "satwa"])
       .text_at("id")
     wait_past(date(10))  // A clock that jumps back then still finds it started.
     manager = office.manager.with_header("idempotency-key", "longer")
@@ -1708,7 +1707,7 @@ test "an agent can't tell that there's a draft, another branch or another branch
   secret = each("draft", "branch", "release")
   two_worlds.run(with_server, worlds => {
     office = open_office()
-    expect schedule(office.manager, office.draft(march), none, 9).status() == 201
+    expect schedule(office.manager, office.draft(march), none, date(9)).status() == 201
     draft = office.draft(april)
     made = worlds.secretly(
       owner: office.manager,
@@ -1716,14 +1715,14 @@ test "an agent can't tell that there's a draft, another branch or another branch
       () => match secret {
         "draft" => office.manager.post("/drafts", april.replace("April", "May"))
         "branch" => put_branch(office.manager, "karama")
-        else => schedule(office.manager, draft, none, 2, ["satwa"])
+        else => schedule(office.manager, draft, none, date(2), ["satwa"])
       },
     )
 
     id = made.text_at(if secret == "branch" { "code" } else { "id" })
     for outsider in [office.agent, anonymous()] {
       _ = extend(outsider, id, date(12))
-      _ = outsider.post("/releases/{id}/withdraw", "")
+      _ = withdraw(outsider, id)
     }
 
     for code in ["deira", "satwa", "karama"] {
@@ -1754,9 +1753,9 @@ fn set_up_branch(name: Str) -> Customer {
 
   _ = set_coin(manager, "AED", "0.25")
   draft = pricer.post("/drafts", march.replace("March", name)).text_at("id")
-  _ = schedule(manager, draft, none, 5, [code, "{code}-kiosk"])
-  _ = manager.post("/releases/{schedule(manager, draft, 5, 9, [code]).text_at("id")}/withdraw", "")
-  _ = extend(manager, schedule(manager, draft, 10, 12, [code]).text_at("id"), date(14))
+  _ = schedule(manager, draft, none, date(5), [code, "{code}-kiosk"])
+  _ = withdraw(manager, schedule(manager, draft, date(5), date(9), [code]).text_at("id"))
+  _ = extend(manager, schedule(manager, draft, date(10), date(12), [code]).text_at("id"), date(14))
   _ = pricer.put("/drafts/{pricer.post("/drafts", march).text_at("id")}?revision=1", april)
 
   Customer {

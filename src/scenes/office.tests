@@ -1,6 +1,6 @@
 // The branches and the staff that most scenes begin with.
 import server/scenarios { TestClient }
-import ./requests { add_user, log_in, put_branch, schedule, set_coin }
+import ./requests { add_user, date, log_in, put_branch, schedule, set_coin }
 
 pub data Office { admin: TestClient, manager: TestClient, pricer: TestClient, agent: TestClient }
 
@@ -18,7 +18,7 @@ pub fn open_office(has_coin: Bool = true) -> Office {
 // Opens the office with this table in force at Deira.
 pub fn office_with(table: Str) -> Office {
   office = open_office()
-  expect schedule(office.manager, office.draft(table), none, 9).status() == 201
+  expect schedule(office.manager, office.draft(table), none, date(9)).status() == 201
   office
 }
 

@@ -47,22 +47,25 @@ pub fn set_coin(client: TestClient, currency: Str, coin: Str) -> Reply {
   client.put("/currencies/{currency}", "\{\"smallest_coin\":{coin}}")
 }
 
+// Without `starts`, the release starts at once.
 pub fn schedule(
   client: TestClient,
   draft: Str,
-  starts: Int?,
-  ends: Int,
+  starts: Text?,
+  ends: Str,
   codes: List<Text> = ["deira"],
   revision: Int = 1,
 ) -> Reply {
   var plan = json.object().put("draft", draft).put("revision", revision).put("branches", codes)
-  if starts is some(day) { plan = plan.put("starts", date(day)) }
-  client.post("/releases", plan.put("ends", date(ends)).finish())
+  if starts is some(start) { plan = plan.put("starts", start) }
+  client.post("/releases", plan.put("ends", ends).finish())
 }
 
 pub fn extend(client: TestClient, id: Str, ends: Str) -> Reply {
   client.post("/releases/{id}/extend", json.object().put("ends", ends).finish())
 }
+
+pub fn withdraw(client: TestClient, id: Str) -> Reply { client.post("/releases/{id}/withdraw", "") }
 
 pub fn ask(client: TestClient, query: Str) -> Reply { client.get("/branches/deira/quote?{query}") }
 
