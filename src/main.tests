@@ -16,173 +16,8 @@ import ./scenes/tables {
 
 with scenarios
 
-fn with_server(scene: fn()) {
+pub fn with_server(scene: fn()) {
   scenarios.run(main, settings: ["ADMIN_NAME=root", "ADMIN_PASSWORD=root password"], scene)
-}
-
-test "a branch survives a crash, and keeps its currency" {
-  with_server(() => {
-    root = log_in("root")
-    expect put_branch(root, "deira").status() == 201
-
-    kill()
-    start([])
-    expect put_branch(root, "deira", zone: "Asia/Muscat").status() == 200
-    expect put_branch(root, "deira", "USD").text_at("error") == "currency_is_fixed"
-  })
-}
-
-test "a branch needs a signed-in caller, a currency and a real time zone" {
-  with_server(() => {
-    root = log_in("root")
-    expect put_branch(anonymous(), "deira").status() == 401
-    expect put_branch(root, "deira", "dirham").text_at("field") == "currency"
-    expect put_branch(root, "deira", zone: "Asia/Atlantis").text_at("field") == "time_zone"
-  })
-}
-
-test "branches and users are kept by the roles that they belong to" {
-  with_server(() => {
-    Office { admin, manager, pricer, agent } = open_office()
-    expect put_branch(manager, "karama").status() == 201
-    expect put_branch(pricer, "barsha").status() == 403
-    expect agent.get("/branches").status() == 403
-    expect add_user(manager, "eve", :manager).status() == 403
-    expect manager.get("/users").status() == 403
-    expect admin.get("/users").int_at("items.size") == 4
-
-    first = pricer.get("/branches?limit=2")
-    expect first.text_at("items.1.code") == "karama"
-    expect pricer.get("/branches?from={first.text_at("next")}").text_at("items.0.code") == "satwa"
-  })
-}
-
-test "an agent needs a real branch, and nobody else has one" {
-  with_server(() => {
-    admin = open_office().admin
-    expect add_user(admin, "bo", :agent).status() == 400
-    expect add_user(admin, "bo", :agent, "nowhere").text_at("field") == "branch"
-    expect add_user(admin, "bo", :pricing, "deira").status() == 400
-    expect add_user(admin, "bo", :agent, "satwa").text_at("branch") == "satwa"
-  })
-}
-
-test "a removed user is locked out, and an admin can't remove themselves" {
-  with_server(() => {
-    admin = log_in("root")
-    admin_id = admin.get("/users").text_at("items.0.id")
-    id = add_user(admin, "mara", :manager).text_at("id")
-    mara = log_in("mara")
-    expect admin.delete("/users/{id}").status() == 204
-    expect mara.get("/branches").status() == 401
-    expect admin.delete("/users/{id}").status() == 404
-    expect admin.delete("/users/{admin_id}").status() == 403
-  })
-}
-
-test "an admin who has left can be removed" {
-  with_server(() => {
-    root = log_in("root")
-    id = add_user(root, "lea", :admin).text_at("id")
-    lea = log_in("lea")
-    expect root.delete("/users/{id}").status() == 204
-    expect put_branch(lea, "deira").status() == 401
-  })
-}
-
-test "any account can be closed, and its owner is then locked out" {
-  with_server(() => {
-    office = open_office()
-    expect add_user(office.admin, "lea", :admin).status() == 201
-    expect add_user(office.admin, "noel", :admin).status() == 201
-    noel = log_in("noel")
-
-    // There's someone in each role, and the admin whom the server started with.
-    users = noel.get("/users")
-    i = each(0..users.int_at("items.size"))
-    name = users.text_at("items.{i}.name")
-    leaver = log_in(name)
-    remover = if name == "noel" { office.admin } else { noel }
-    expect remover.delete("/users/{users.text_at("items.{i}.id")}").status() == 204
-
-    expect leaver.get("/branches/deira/card").status() == 401
-    expect anonymous().post("/login", "name={name}&password={name}+password", :form).status() == 401
-  })
-}
-
-test "of two admins who remove each other at once, one is left" {
-  with_server(() => {
-    root = log_in("root")
-    root_id = root.get("/users").text_at("items.0.id")
-    lea_id = add_user(root, "lea", :admin).text_at("id")
-    tries = [(root, lea_id), (log_in("lea"), root_id)]
-    statuses = simulate(
-      only: [],
-      () => tasks.map_index(2, i => tries[i].0.delete("/users/{tries[i].1}").status()),
-    )
-    expect statuses.sorted() == [204, 401]
-    expect tries.count(((admin, _)) => admin.get("/users").status() == 200) == 1
-  })
-}
-
-test "a user replaces the password that they were given" {
-  with_server(() => {
-    agent = open_office().agent
-    change = `{"password":"ana password","new_password":"only ana knows"}`
-    expect agent.post("/password", change).status() == 200
-    expect anonymous().post("/login", `{"name":"ana","password":"ana password"}`).status() == 401
-    login = anonymous().post("/login", `{"name":"ana","password":"only ana knows"}`)
-    expect login.text_at("role") == "agent" and login.text_at("branch") == "deira"
-  })
-}
-
-test "a manager sets each currency's coin, and pricing staff list them after a restart" {
-  with_server(() => {
-    Office { admin, manager, pricer, agent } = open_office(has_coin: false)
-    expect pricer.get("/currencies").int_at("items.size") == 0
-    expect set_coin(pricer, "AED", "0.25").status() == 403
-    expect set_coin(manager, "KWD", "0.005").status() == 201
-    expect set_coin(admin, "AED", "1").status() == 201
-
-    dirham = `{"code":"AED","smallest_coin":0.250}`
-    changed = set_coin(manager, "AED", "0.25")
-    expect changed.status() == 200 and changed.body == dirham
-
-    kill()
-    start([])
-    expect pricer.get("/currencies").json_at("items")
-      == "[" + dirham + `,{"code":"KWD","smallest_coin":0.005}]`
-    expect agent.get("/currencies").status() == 403
-
-    first = pricer.get("/currencies?limit=1")
-    expect first.json_at("items") == "[{dirham}]"
-    expect pricer.get("/currencies?from={first.text_at("next")}").text_at("items.0.code") == "KWD"
-  })
-}
-
-test "a currency has three capital letters, and its coin has the limits of a table's" {
-  with_server(() => {
-    root = log_in("root")
-    for code in ["aed", "AE", "AEDS", "AE1"] { expect set_coin(root, code, "0.25").status() == 404 }
-    for coin in ["0", "0.0005", "0.2505", "-1", "1000000.001", "null"] {
-      expect set_coin(root, "AED", coin).status() == 400
-    }
-
-    expect set_coin(root, "AED", "0.001").status() == 201
-    expect set_coin(root, "AED", "1000000").status() == 200
-  })
-}
-
-test "of two coins that are set at once, one is the first and the other is kept" {
-  with_server(() => {
-    root = log_in("root")
-    coins = ["0.250", "0.500"]
-    statuses =
-      simulate(only: [], () => tasks.map_index(2, i => set_coin(root, "AED", coins[i]).status()))
-    expect statuses.sorted() == [200, 201]
-    expect root.get("/currencies").json_at("items.0.smallest_coin")
-      == if statuses[0] == 200 { coins[0] } else { coins[1] }
-  })
 }
 
 test "a table with a backward step is refused, and nothing is saved" {
@@ -752,117 +587,6 @@ test "a time is refused if it couldn't be sent back in RFC 3339" {
     )
     expect office.pricer.post("/drafts", table).status() == 400
     expect office.pricer.put("/drafts/{draft}?revision=1", table).status() == 400
-  })
-}
-
-test "a table can't hide a backward step by stating a larger coin" {
-  with_server(() => {
-    office = open_office()
-    refusal = office.pricer.post("/drafts", fives_table)
-    expect refusal.status() == 409 and refusal.text_at("error") == "wrong_coin"
-    expect refusal.text_at("field") == "smallest_coin"
-    expect refusal.text_at("message") == "smallest_coin: The currency's smallest coin is 0.250."
-    expect office.pricer.get("/drafts").int_at("items.size") == 0
-
-    in_quarters = fives_table.replace(`"smallest_coin": 5`, `"smallest_coin": 0.25`)
-    honest = office.pricer.post("/drafts", in_quarters)
-    expect honest.status() == 422 and honest.text_at("error") == "backward_steps"
-
-    smaller = office.pricer.post("/drafts", with_coin(sample_table, "0.05"))
-    expect smaller.status() == 409 and smaller.text_at("error") == "wrong_coin"
-    saved = office.pricer.post("/drafts", with_coin(sample_table, "0.250"))
-    expect saved.status() == 201
-
-    id = saved.text_at("id")
-    revised = office.pricer.put("/drafts/{id}?revision=1", fives_table)
-    expect revised.status() == 409 and revised.text_at("error") == "wrong_coin"
-    expect revised.text_at("field") == "smallest_coin"
-    expect office.pricer.get("/drafts/{id}").int_at("revision") == 1
-  })
-}
-
-test "nothing is released until a manager has set its own currency's coin" {
-  with_server(() => {
-    office = open_office(has_coin: false)
-    expect set_coin(office.manager, "USD", "0.25").status() == 201
-    draft = office.draft(sample_table)
-    refusal = schedule(office.manager, draft, none, date(9))
-    expect refusal.status() == 409 and refusal.text_at("error") == "no_coin"
-    expect office.agent.get("/branches/deira/card").text_at("error") == "no_release"
-
-    expect set_coin(office.pricer, "AED", "0.25").status() == 403
-    expect set_coin(office.manager, "AED", "0.25").status() == 201
-    expect set_coin(office.manager, "AED", "0.25").status() == 200
-    expect schedule(office.manager, draft, none, date(9)).status() == 201
-    card = office.agent.get("/branches/deira/card")
-    expect card.json_at("prices.methods.0.examples.0.quote.payment") == "81.000"
-    expect office.agent.get("/branches/deira/card.html").contains(coin_line("AED 0.25"))
-  })
-}
-
-test "a draft with another coin can be read, corrected and deleted, but not released" {
-  with_server(() => {
-    office = open_office(has_coin: false)
-    (draft, spare) = (office.draft(fives_table), office.draft(fives_table))
-    expect set_coin(office.manager, "AED", "0.25").status() == 201
-    refusal = schedule(office.manager, draft, none, date(9))
-    expect refusal.status() == 409 and refusal.text_at("error") == "wrong_coin"
-    expect refusal.text_at("message") == "The currency's smallest coin is 0.250."
-
-    expect office.pricer.get("/drafts/{draft}").status() == 200
-    expect office.pricer.get("/drafts/{draft}/preview").status() == 200
-    expect office.pricer.delete("/drafts/{spare}").status() == 204
-    expect office.pricer.put("/drafts/{draft}?revision=1", fives_table).status() == 409
-    expect office.pricer.put("/drafts/{draft}?revision=1", sample_table).status() == 200
-    expect schedule(office.manager, draft, none, date(9), revision: 2).status() == 201
-  })
-}
-
-test "a release runs on with its own coin, and the next one needs the new coin" {
-  with_server(() => {
-    office = open_office()
-    draft = office.draft(sample_table)
-    expect schedule(office.manager, draft, none, date(2)).status() == 201
-    before = office.agent.get("/branches/deira/card")
-    expect set_coin(office.manager, "AED", "0.5").status() == 200
-
-    card = office.agent.get("/branches/deira/card")
-    expect card.json_at("prices") == before.json_at("prices")
-    expect card.json_at("prices.methods.0.examples.3.quote.payment") == "1320.750"
-    expect office.agent.get("/branches/deira/card.html").contains(coin_line("AED 0.25"))
-
-    refusal = schedule(office.manager, draft, date(2), date(3))
-    expect refusal.status() == 409 and refusal.text_at("error") == "wrong_coin"
-    expect office.pricer.put("/drafts/{draft}?revision=1", with_coin(sample_table, "0.5")).status()
-      == 200
-    expect schedule(office.manager, draft, date(2), date(3), revision: 2).status() == 201
-
-    wait_past(date(2))
-    next = office.agent.get("/branches/deira/card")
-    expect next.json_at("prices.methods.0.examples.3.quote.payment") == "1321.000"
-    expect next.json_at("prices.methods.0.examples.3.quote.delivers") == "20005.00"
-    expect office.agent.get("/branches/deira/card.html").contains(coin_line("AED 0.50"))
-  })
-}
-
-test "a table that's sent while its coin changes is either saved whole or refused" {
-  with_server(() => {
-    office = open_office()
-    draft = office.draft(sample_table)
-    replies = simulate(only: [], () => tasks.map_index(3, i => match i {
-      0 => set_coin(office.manager, "AED", "0.5")
-      1 => schedule(office.manager, draft, none, date(9))
-      else => office.pricer.post("/drafts", sample_table)
-    }))
-
-    expect replies[0].status() == 200
-    for reply in replies[1..] {
-      expect reply.status() == 201 or reply.text_at("error") == "wrong_coin"
-    }
-
-    saved = office.pricer.get("/releases").int_at("items.size")
-      + office.pricer.get("/drafts").int_at("items.size")
-    expect saved == 1 + replies.count(reply => reply.status() == 201)
   })
 }
 
