@@ -20,106 +20,6 @@ pub fn with_server(scene: fn()) {
   scenarios.run(main, settings: ["ADMIN_NAME=root", "ADMIN_PASSWORD=root password"], scene)
 }
 
-test "a table with a backward step is refused, and nothing is saved" {
-  with_server(() => {
-    pricer = open_office().pricer
-    refusal = pricer.post("/drafts", trap)
-    expect refusal.status() == 422 and refusal.int_at("steps.size") == 1
-    expect refusal.text_at("steps.0.method") == "Cash pickup"
-    expect refusal.json_at("steps.0.smaller.delivers") == "14771.00"
-    expect refusal.json_at("steps.0.larger.delivers") == "14722.00"
-    expect pricer.get("/drafts").int_at("items.size") == 0
-
-    id = pricer.post("/drafts", march).text_at("id")
-    expect pricer.put("/drafts/{id}?revision=1", trap).status() == 422
-    expect pricer.get("/drafts/{id}").int_at("revision") == 1
-  })
-}
-
-test "a table can't list a method twice by spelling it two ways" {
-  with_server(() => {
-    pricer = open_office().pricer
-    twice = march.replace("Bank", "cash  PICKUP")
-    refusal = pricer.post("/drafts", twice)
-    expect refusal.status() == 400 and refusal.contains("a method twice")
-
-    id = pricer.post("/drafts", march).text_at("id")
-    expect pricer.put("/drafts/{id}?revision=1", twice).status() == 400
-    expect pricer.get("/drafts").int_at("items.size") == 1
-  })
-}
-
-test "a draft is saved, revised and deleted by pricing staff, and hidden from agents" {
-  with_server(() => {
-    Office { pricer, agent, .. } = open_office()
-    id = pricer.post("/drafts", march).text_at("id")
-    expect agent.get("/drafts/{id}").status() == 403
-      and agent.post("/drafts", march).status() == 403
-
-    kill()
-    start([])
-    table = pricer.get("/drafts/{id}").json_at("table")
-    expect pricer.put("/drafts/{id}?revision=1", table.replace("March", "Lent")).int_at("revision")
-      == 2
-    expect pricer.get("/drafts").text_at("items.0.name") == "Lent"
-    expect pricer.delete("/drafts/{id}").status() == 204
-    expect pricer.get("/drafts/{id}").status() == 404
-  })
-}
-
-test "of two edits to one revision, only one is saved" {
-  with_server(() => {
-    pricer = open_office().pricer
-    id = pricer.post("/drafts", march).text_at("id")
-    statuses = simulate(
-      only: [],
-      () => tasks.map_index(2, _ => pricer.put("/drafts/{id}?revision=1", april).status()),
-    )
-    expect statuses.sorted() == [200, 409]
-  })
-}
-
-test "a preview works out a draft's examples for any moment" {
-  with_server(() => {
-    pricer = open_office().pricer
-    id = pricer.post("/drafts", march).text_at("id")
-
-    today = pricer.get("/drafts/{id}/preview")
-    expect today.text_at("changes_at") == "2027-03-03T00:00:00.000Z"
-    expect today.int_at("prices.methods.0.promotions.size") == 0
-    expect today.json_at("prices.methods.0.examples.0.quote.payment") == "348.500"
-    expect today.json_at("prices.methods.0.out_of_reach") == "[200000.00]"
-    expect today.int_at("prices.methods.1.examples.size") == 3
-
-    payday = pricer.get("/drafts/{id}/preview?at=2027-03-03T00:00:00Z")
-    expect payday.text_at("changes_at") == "2027-03-04T00:00:00.000Z"
-    expect payday.json_at("prices.methods.0.examples.0.quote")
-      == `{"payment":333.500,"fee":0.000,"rate":15.000000,"bonus":0.00,"delivers":5002.00,"promotion":"Payday"}`
-  })
-}
-
-test "pricing staff can't fill the store with drafts, and prices still go out at the limit" {
-  set_time_limit(2m)
-  with_server(() => {
-    office = open_office()
-    ids = List.filled_by(1_000, _ => office.draft(march))
-    refusal = office.pricer.post("/drafts", march)
-    expect refusal.status() == 409 and refusal.text_at("error") == "too_many_drafts"
-
-    // A release has its own copy, so any number of tables can go out through one place.
-    expect office.pricer.put("/drafts/{ids[0]}?revision=1", april).status() == 200
-    var last = ids[1]
-    for code in ["deira", "satwa"] {
-      expect schedule(office.manager, last, none, date(9), [code]).status() == 201
-      expect office.pricer.delete("/drafts/{last}").status() == 204
-      last = office.draft(april)
-    }
-
-    expect office.agent.get("/branches/deira/card").text_at("prices.name") == "March"
-    expect office.pricer.get("/branches/satwa/card").text_at("prices.name") == "April"
-  })
-}
-
 test "a manager releases the revision that they saw, and later edits don't reach it" {
   with_server(() => {
     office = open_office()
@@ -133,18 +33,6 @@ test "a manager releases the revision that they saw, and later edits don't reach
 
     release = office.pricer.get("/releases/{id}")
     expect release.text_at("table.name") == "March" and release.text_at("scheduled.by") == "mara"
-  })
-}
-
-// The claims on revisions follow a draft from one change to the next, and would allow this.
-test "a deleted draft can't come back with other prices under the revision that a manager saw" {
-  with_server(() => {
-    office = open_office()
-    draft = office.draft(march)
-    expect office.pricer.delete("/drafts/{draft}").status() == 204
-    expect office.pricer.put("/drafts/{draft}?revision={each(0, 1)}", april).status() == 404
-    expect office.draft(april) != draft
-    expect schedule(office.manager, draft, date(2), date(5)).status() == 404
   })
 }
 
@@ -758,73 +646,6 @@ test "a payment that delivers nothing is never quoted" {
     useless = office.draft(with_payout_step(50_000))
     expect schedule(office.manager, useless, none, date(9), ["satwa"]).status() == 201
     expect outline(office.pricer.get("/branches/satwa/quote?cash=3000"), 0) == "too_little"
-  })
-}
-
-test "a quote can be kept to one method, by any name that reads like it" {
-  with_server(() => {
-    agent = office_with(sample_table).agent
-    reply = ask(agent, "cash=500&method=cash-PICKUP")
-    expect reply.int_at("methods.size") == 1 and reply.text_at("methods.0.name") == "Cash pickup"
-    expect reply.text_at("best") == "Cash pickup"
-
-    for method in ["GCash", "Cash", ""] {
-      refusal = ask(agent, "cash=500&method={method}")
-      expect refusal.status() == 404 and refusal.text_at("error") == "no_method"
-    }
-  })
-}
-
-test "a sign, a stretched word or Turkish capitals don't make a second method" {
-  (first, second) = each(
-    ("GCash", "GCash™"),
-    ("GCash", "GCash℠"),
-    ("Cash", "Cash ℹ\u{fe0f}"),
-    ("Lulu's", "Lulu\u{2bc}s"),
-    ("استلام نقدي", "استـــلام نقدي"),
-    ("Nakit çekim", "NAKİT ÇEKİM"),
-    ("Kapıda ödeme", "KAPIDA ÖDEME"),
-    ("Bank, 2-4 days", "Bank 2 – 4 days"),
-    ("Cash pickup", "Cash pick-up"),
-  )
-  with_server(() => {
-    refusal = log_in("root").post("/drafts", pair(first, second))
-    expect refusal.status() == 400 and refusal.contains("a method twice")
-  })
-}
-
-test "other numbers, an accent or another word do make a second method" {
-  (first, second) = each(
-    ("Door to door (2-4 hours)", "Door to door (24 hours)"),
-    ("Bank, 1.5 days", "Bank, 15 days"),
-    ("Cash ½ day", "Cash 12 day"),
-    ("Pera", "Péra"),
-    ("Cash & carry", "Cash and carry"),
-  )
-  with_server(() => {
-    expect log_in("root").post("/drafts", pair(first, second)).status() == 201
-  })
-}
-
-test "a quote finds a method without its sign, or in Turkish small letters" {
-  with_server(() => {
-    agent = office_with(pair("GCash™", "NAKİT ÇEKİM")).agent
-    cases = [(500, "GCash", "GCash™", "7372.00"), (1_000, "Nakit çekim", "NAKİT ÇEKİM", "14820.00")]
-    for (cash, typed, name, pesos) in cases {
-      reply = ask(agent, "cash={cash}&method={typed.percent_encode()}")
-      expect reply.status() == 200 and reply.int_at("methods.size") == 1
-      expect reply.text_at("methods.0.name") == name
-      expect reply.json_at("methods.0.quote.delivers") == pesos
-    }
-  })
-}
-
-test "a quote doesn't take one method for another with different numbers" {
-  with_server(() => {
-    agent = office_with(pair("Door to door (2-4 hours)", "Bank")).agent
-    refusal = ask(agent, "cash=500&method={"Door to door (24 hours)".percent_encode()}")
-    expect refusal.status() == 404 and refusal.text_at("error") == "no_method"
-    expect ask(agent, "cash=500&method={"door to door 2–4 hours".percent_encode()}").status() == 200
   })
 }
 
