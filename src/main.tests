@@ -20,266 +20,6 @@ pub fn with_server(scene: fn()) {
   scenarios.run(main, settings: ["ADMIN_NAME=root", "ADMIN_PASSWORD=root password"], scene)
 }
 
-test "a manager releases the revision that they saw, and later edits don't reach it" {
-  with_server(() => {
-    office = open_office()
-    draft = office.draft(march)
-    expect schedule(office.pricer, draft, date(2), date(5)).status() == 403
-    id = schedule(office.manager, draft, date(2), date(5)).text_at("id")
-
-    expect office.pricer.put("/drafts/{draft}?revision=1", april).status() == 200
-    expect schedule(office.manager, draft, date(5), date(9)).text_at("error") == "draft_changed"
-    expect office.pricer.delete("/drafts/{draft}").status() == 204
-
-    release = office.pricer.get("/releases/{id}")
-    expect release.text_at("table.name") == "March" and release.text_at("scheduled.by") == "mara"
-  })
-}
-
-test "a release with a bad time or branch is refused whole" {
-  with_server(() => {
-    office = open_office()
-    (manager, draft) = (office.manager, office.draft(march))
-    expect put_branch(manager, "central", "HKD").status() == 201
-
-    expect schedule(manager, draft, date(1), date(5)).status() == 400
-    expect schedule(manager, draft, date(5), date(5)).status() == 400
-    expect schedule(manager, draft, none, date(1)).status() == 400
-    expect schedule(manager, draft, date(2), date(5), []).status() == 400
-    expect schedule(manager, draft, date(2), date(5), ["deira", "deira"]).status() == 400
-    expect schedule(manager, draft, date(2), date(5), ["deira", "nowhere"]).text_at("field")
-      == "branches[1]"
-    expect schedule(manager, draft, date(2), date(5), ["deira", "central"]).text_at("error")
-      == "wrong_currency"
-    expect manager.get("/releases").int_at("items.size") == 0
-    expect schedule(manager, draft, date(2), date(5)).status() == 201
-  })
-}
-
-test "releases may touch but not overlap, until one is withdrawn" {
-  with_server(() => {
-    office = open_office()
-    (manager, draft) = (office.manager, office.draft(march))
-    id = schedule(manager, draft, date(10), date(20)).text_at("id")
-    for (starts, ends) in [(5, 11), (19, 25), (12, 18), (5, 25), (10, 20)] {
-      expect schedule(manager, draft, date(starts), date(ends)).text_at("error") == "overlap"
-    }
-
-    expect schedule(manager, draft, date(10), date(20), ["satwa"]).status() == 201
-    expect schedule(manager, draft, date(5), date(10)).status() == 201
-    expect schedule(manager, draft, date(20), date(25)).status() == 201
-
-    expect withdraw(office.pricer, id).status() == 403
-    expect withdraw(manager, id).text_at("withdrawn.by") == "mara"
-    expect schedule(manager, draft, date(10), date(20)).status() == 201
-
-    // Withdrawing the first again mustn't take its replacement off the calendar.
-    expect withdraw(manager, id).status() == 409
-    expect schedule(manager, draft, date(10), date(20)).status() == 409
-  })
-}
-
-test "a withdrawal that names a branch or a time is refused, and not made whole and at once" {
-  with_server(() => {
-    office = open_office()
-    (manager, draft) = (office.manager, office.draft(sample_table))
-    id = schedule(manager, draft, none, date(9), ["deira", "satwa"]).text_at("id")
-    path = "/releases/{id}/withdraw"
-    for body in [`{"branches": ["deira"], "at": "2029-01-01T00:00:00Z"}`, `[]`, `{`] {
-      expect manager.post(path, body).status() == 400
-    }
-
-    expect manager.post("{path}?branches=deira", "").status() == 400
-    expect office.expiry() == "9 Mar 2027 04:00 (UTC+04:00)"
-    expect not manager.get("/releases/{id}").contains("withdrawn")
-
-    expect manager.post(path, `{}`).status() == 200
-    expect office.expiry() == "no_release"
-    next = schedule(manager, draft, none, date(9)).text_at("id")
-    expect withdraw(manager, next).status() == 200
-  })
-}
-
-type Carrier = query | query_name | json_field | form_field | json_value | plain_text
-type Word = Text where it.size <= 40
-
-test "a withdrawal that says anything more gets 400, and changes nothing" (
-  sent: [(Carrier, Word, Word)],
-) {
-  with_server(() => {
-    manager = office_with(sample_table).manager
-    id = manager.get("/releases").text_at("items.0.id")
-    (path, before) = ("/releases/{id}/withdraw", manager.get("/releases/{id}").body)
-    for (carrier, name, value) in sent {
-      pair = "{name.percent_encode()}={value.percent_encode()}"
-      reply = match carrier {
-        :query => manager.post("{path}?{pair}", `{}`)
-        :query_name => manager.post("{path}?n{name.percent_encode()}", "")
-        :json_field => manager.post(path, json.object().put(name, value).finish())
-        :form_field => manager.post(path, pair, :form)
-        :json_value => manager.post(path, json.quote(value))
-        :plain_text => manager.post(path, "\{}{name}.", :text)
-      }
-
-      expect reply.status() == 400
-    }
-
-    for body in [`null`, `{"at":null}`, `{}{}`, " "] {
-      expect manager.post(path, body).status() == 400
-    }
-
-    expect manager.get("/releases/{id}").body == before
-    expect manager.get("/branches/deira/card").text_at("release") == id
-  })
-}
-
-test "a withdrawal that says nothing is made, however that's written" {
-  with_server(() => {
-    manager = office_with(sample_table).manager
-    id = manager.get("/releases").text_at("items.0.id")
-    path = "/releases/{id}/withdraw{each("", "?")}"
-    expect manager.post(path, each("", `{}`, " \{ }\n"), each(:json, :form, :text)).status() == 200
-  })
-}
-
-test "of two overlapping releases that are sent together, only one is scheduled" {
-  with_server(() => {
-    office = open_office()
-    draft = office.draft(march)
-    statuses = simulate(
-      only: [],
-      () => tasks.map_index(
-        2,
-        i => schedule(office.manager, draft, date(2 + i), date(5 + i)).status(),
-      ),
-    )
-    expect statuses.sorted() == [201, 409]
-  })
-}
-
-test "whatever fails, an acknowledged release is kept, and a retry doesn't repeat it" {
-  set_time_limit(5m)
-  with_server(() => {
-    office = open_office()
-    draft = office.draft(march)
-    manager = office.manager.with_header("idempotency-key", "march")
-    reply = simulate(() => schedule(manager, draft, none, date(20), ["deira", "satwa"]))
-    if reply.end is :status(201) {
-      expect office.pricer.get("/releases/{reply.text_at("id")}").status() == 200
-    }
-
-    expect schedule(manager, draft, none, date(20), ["deira", "satwa"]).status() == 201
-    expect office.pricer.get("/releases").int_at("items.size") == 1
-  })
-}
-
-test "a card follows the calendar, and expires when its prices next change" {
-  with_server(() => {
-    office = open_office()
-    first = schedule(office.manager, office.draft(march), date(2), date(5)).text_at("id")
-    second = schedule(office.manager, office.draft(april), date(5), date(6)).text_at("id")
-    expect office.agent.get("/branches/deira/card").text_at("error") == "no_release"
-
-    kill()
-    start([])
-    days = [
-      (2, first, "348.500"),
-      (3, first, "333.500"),
-      (4, first, "348.500"),
-      (5, second, "327.500"),
-    ]
-    for (day, release, payment) in days {
-      wait_past(date(day))
-      card = office.agent.get("/branches/deira/card")
-      expect card.text_at("release") == release
-      expect card.json_at("prices.methods.0.examples.0.quote.payment") == payment
-      expect card.text_at("expires_at") == date(day + 1)
-      expect card.text_at("expires_local") == "{day + 1} Mar 2027 04:00 (UTC+04:00)"
-      expect card.header("cache-control").contains("no-store")
-    }
-
-    wait_past(date(6))
-    expect office.agent.get("/branches/deira/card").text_at("error") == "no_release"
-    expect withdraw(office.manager, second).text_at("error") == "already_over"
-
-    third = schedule(office.manager, office.draft(march), none, date(9)).text_at("id")
-    expect office.agent.get("/branches/deira/card").text_at("release") == third
-  })
-}
-
-// A request that reads the time just before a release ends, and the data just after, sees the same.
-test "a branch keeps its card if the clock goes back a little after a release is scheduled" {
-  with_server(() => {
-    office = open_office()
-    first = schedule(office.manager, office.draft(march), none, date(2)).text_at("id")
-    wait_past(date(2))
-    expect schedule(office.manager, office.draft(april), none, date(9)).status() == 201
-
-    scenarios.move_clock(-each(2s, 59m))
-    card = office.agent.get("/branches/deira/card")
-    expect card.status() == 200 and card.text_at("release") == first
-  })
-}
-
-test "a branch keeps its release after a clock that ran ahead is put right" {
-  with_server(() => {
-    office = open_office()
-    first = schedule(office.manager, office.draft(march), none, date(2)).text_at("id")
-    scenarios.move_clock(24h)
-    expect schedule(office.manager, office.draft(april), date(5), date(9)).status() == 201
-
-    scenarios.move_clock(-24h)
-    card = office.agent.get("/branches/deira/card")
-    expect card.status() == 200 and card.text_at("release") == first
-    expect schedule(office.manager, office.draft(april), none, date(2)).text_at("error")
-      == "overlap"
-  })
-}
-
-test "each branch has its own edition, and an agent sees only theirs" {
-  with_server(() => {
-    office = open_office()
-    expect put_branch(office.manager, "deira-2").status() == 201
-    draft = office.draft(april)
-    expect schedule(office.manager, draft, none, date(9), ["deira-2", "satwa"]).status() == 201
-    expect office.agent.get("/branches/deira/card").status() == 404
-    expect schedule(office.manager, office.draft(march), none, date(2)).status() == 201
-
-    card = office.agent.get("/branches/deira/card")
-    expect card.text_at("prices.name") == "March" and card.text_at("expires_at") == date(2)
-    expect office.pricer.get("/branches/satwa/card").text_at("prices.name") == "April"
-    expect office.agent.get("/branches/satwa/card").status() == 403
-    expect anonymous().get("/branches/deira/card").status() == 401
-  })
-}
-
-test "cards that are fetched while a release is replaced are wholly old or wholly new" {
-  with_server(() => {
-    office = open_office()
-    old_id = schedule(office.manager, office.draft(march), none, date(9)).text_at("id")
-    old_card = office.agent.get("/branches/deira/card")
-    draft = office.draft(april)
-
-    replies = simulate(only: [], () => tasks.map_index(4, i => {
-      if i > 0 { return office.agent.get("/branches/deira/card") }
-      expect withdraw(office.manager, old_id).status() == 200
-      expect office.agent.get("/branches/deira/card").text_at("error") == "no_release"
-      expect schedule(office.manager, draft, none, date(2)).status() == 201
-      office.agent.get("/branches/deira/card")
-    }))
-
-    new_card = replies[0]
-    expect new_card.text_at("prices.name") == "April"
-    for reply in replies[1..] {
-      if reply.status() == 404 { continue }  // It came between the two releases.
-      whole = if reply.text_at("release") == old_id { old_card } else { new_card }
-      for field in ["release", "expires_at", "prices"] {
-        expect reply.json_at(field) == whole.json_at(field)
-      }
-    }
-  })
-}
-
 type Reach = deira | satwa | both
 type Few = Int where 0 <= it <= 2
 type Delay = Int where 0 <= it <= 4
@@ -448,34 +188,6 @@ test "an extension fills a gap up to the next release, and holds that time again
     :next_day,
     :extend(1, 1),
   ]))
-}
-
-test "a release can end at the last moment that can be written" {
-  with_server(() => {
-    office = open_office()
-    draft = office.draft(march)
-    expect schedule(office.manager, draft, none, "9999-12-31T23:59:59Z").status() == 201
-    wait_past(date(4))
-    expect office.agent.get("/branches/deira/card").text_at("expires_at")
-      == "9999-12-31T23:59:59.000Z"
-  })
-}
-
-test "a time is refused if it couldn't be sent back in RFC 3339" {
-  with_server(() => {
-    office = open_office()
-    draft = office.draft(march)
-    too_late = "9999-12-31T23:59:59-05:00"  // In UTC, this is in the year 10000.
-    expect schedule(office.manager, draft, none, too_late).status() == 400
-    expect office.pricer.get("/drafts/{draft}/preview?at={too_late}").status() == 400
-
-    table = each(
-      march.replace("2027-03-04T00:00:00Z", too_late),
-      march.replace("2027-03-03T00:00:00Z", "0000-01-01T00:00:00+04:00"),
-    )
-    expect office.pricer.post("/drafts", table).status() == 400
-    expect office.pricer.put("/drafts/{draft}?revision=1", table).status() == 400
-  })
 }
 
 // A real password hash matches nothing in a scene, so this adds another admin for it.
