@@ -1,18 +1,15 @@
-// These tests run the real server on a simulated network, disk and clock.
+// A scene runs the real server on a simulated network, disk and clock. This file starts it, and has
+// the scenes that try every route. The rest are in scenes/, by subject.
 import json
-import tasks
 import server/access_test { Customer }
 import server/request_search
-import server/scenarios { Reply, TestClient, anonymous, as_user, kill, start, wait }
+import server/scenarios { TestClient, anonymous }
 import server/two_worlds
-import ./scenes/office { Office, office_with, open_office }
+import ./scenes/office { open_office }
 import ./scenes/requests {
-  add_user, ask, ask_at, coin_line, date, extend, log_in, offer_in, outline, put_branch, schedule,
-  set_clock, set_coin, slip, wait_past, withdraw,
+  add_user, date, extend, log_in, put_branch, schedule, set_coin, withdraw,
 }
-import ./scenes/tables {
-  april, fives_table, march, pair, sample_table, trap, with_coin, with_payout_step,
-}
+import ./scenes/tables { april, march }
 
 with scenarios
 
@@ -20,86 +17,19 @@ pub fn with_server(scene: fn()) {
   scenarios.run(main, settings: ["ADMIN_NAME=root", "ADMIN_PASSWORD=root password"], scene)
 }
 
-// A real password hash matches nothing in a scene, so this adds another admin for it.
-fn with_older_store(header: [u8], journal: [u8], scene: fn(TestClient)) {
+// Starts the server on the store in an embedded folder. A real password hash matches nothing in a
+// scene, so this adds another admin for it.
+pub fn with_older_store(folder: [(Str, [u8])], scene: fn(TestClient)) {
   settings = ["ADMIN_NAME=lea", "ADMIN_PASSWORD=lea password"]
-  files = [("data/state.0", header), ("data/state.1", journal)]
+  files = [
+    ("data/state.0", file_in(folder, "state.0")),
+    ("data/state.1", file_in(folder, "state.1")),
+  ]
   scenarios.run(main, settings: settings, files: files, () => scene(log_in("lea")))
 }
 
-// The last build without coins saved this store, with the fives table in force at Deira until
-// 9 March. prices.json is from the card that it served.
-const old_header: [u8] = embed "../test/before_coins/state.0"
-const old_journal: [u8] = embed "../test/before_coins/state.1"
-const old_prices: Str = embed "../test/before_coins/prices.json"
-
-test "a release from before currencies had coins runs on, and can be withdrawn" {
-  with_older_store(old_header, old_journal, admin => {
-    card = admin.get("/branches/deira/card")
-    expect card.json_at("prices") == old_prices.trim()
-    expect admin.get("/branches/deira/card.html").contains(coin_line("AED 5"))
-
-    expect admin.get("/currencies").int_at("items.size") == 0
-    refusal = schedule(admin, admin.get("/drafts").text_at("items.0.id"), date(9), date(10))
-    expect refusal.status() == 409 and refusal.text_at("error") == "no_coin"
-    expect withdraw(admin, card.text_at("release")).status() == 200
-  })
-}
-
-// The last build in which ™ counted saved this store, with a pair named "GCash" and "GCash™" in
-// force at Deira until 9 March. prices.json is from the card that it served.
-const twice_header: [u8] = embed "../test/before_name_rule/state.0"
-const twice_journal: [u8] = embed "../test/before_name_rule/state.1"
-const twice_prices: Str = embed "../test/before_name_rule/prices.json"
-
-test "a saved release that lists a method twice runs on, but gets no more branches or time" {
-  with_older_store(twice_header, twice_journal, admin => {
-    card = admin.get("/branches/deira/card")
-    expect card.json_at("prices") == twice_prices.trim()
-    expect ask(admin, "cash=1000&method=GCash").int_at("methods.size") == 2
-
-    (id, draft) = (card.text_at("release"), admin.get("/drafts").text_at("items.0.id"))
-    for refusal in [
-      schedule(admin, draft, none, date(9), ["karama"]),
-      extend(admin, id, date(20)),
-    ] {
-      expect refusal.status() == 400 and refusal.contains("a method twice")
-    }
-
-    expect admin.get("/branches/deira/card").text_at("expires_at") == date(9)
-    expect withdraw(admin, id).status() == 200
-  })
-}
-
-// The last build without quotes saved this store. It had the sample table in force at Deira from
-// 16:25:05.061 UTC on 8 January 2027, and withdrew it two seconds later.
-const unquoted_header: [u8] = embed "../test/before_quotes/state.0"
-const unquoted_journal: [u8] = embed "../test/before_quotes/state.1"
-
-test "a release that was withdrawn before there were quotes is found for a past time" {
-  with_older_store(unquoted_header, unquoted_journal, admin => {
-    for second in ["05.061", "07.063"] {
-      reply = ask_at(admin, "2027-01-08T16:25:{second}Z")
-      expect reply.text_at("release") == admin.get("/releases").text_at("items.0.id")
-      expect reply.text_at("withdrawn_at") == "2027-01-08T16:25:07.064Z"
-      expect outline(reply, 1) == "quote 999.750 for 15021.25, change 0.250, at_limit false"
-    }
-
-    for second in ["05.060", "07.064"] {
-      expect ask_at(admin, "2027-01-08T16:25:{second}Z").text_at("error") == "no_release"
-    }
-  })
-}
-
-test "a release from before currencies had coins is only extended once its coin is set" {
-  with_older_store(old_header, old_journal, admin => {
-    id = admin.get("/branches/deira/card").text_at("release")
-    refusal = extend(admin, id, date(20))
-    expect refusal.status() == 409 and refusal.text_at("error") == "no_coin"
-
-    expect set_coin(admin, "AED", "5").status() == 201
-    expect extend(admin, id, date(20)).status() == 200
-  })
+fn file_in(folder: [(Str, [u8])], name: Str) -> [u8] {
+  folder.first_where(it => it.0 == name)?.1 else panic("the folder has no such file")
 }
 
 test "an agent can't tell that there's a draft, another branch or another branch's release" {
