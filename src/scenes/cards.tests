@@ -2,9 +2,9 @@
 import tasks
 import server/scenarios { anonymous, kill, start }
 import ../main { with_server }
-import ./office { open_office }
+import ./office { office_with, open_office }
 import ./requests { date, put_branch, schedule, wait_past, withdraw }
-import ./tables { april, march }
+import ./tables { april, march, pair, sample_table }
 
 with scenarios
 
@@ -56,6 +56,30 @@ test "each branch has its own edition, and an agent sees only theirs" {
     expect office.pricer.get("/branches/satwa/card").text_at("prices.name") == "April"
     expect office.agent.get("/branches/satwa/card").status() == 403
     expect anonymous().get("/branches/deira/card").status() == 401
+  })
+}
+
+test "an expiry's offset tells apart the hours that look the same when the clocks go back" {
+  with_server(() => {
+    office = open_office()
+    draft = office.draft(pair("Pickup", "Bank"))  // It has no promotions.
+    cases = [
+      ("camden", "2027-10-31T00:30:59Z", "31 Oct 2027 01:30 (UTC+01:00)"),
+      ("soho", "2027-10-31T01:30:00Z", "31 Oct 2027 01:30 (UTC+00:00)"),
+    ]
+    for (code, ends, local) in cases {
+      expect put_branch(office.manager, code, zone: "Europe/London").status() == 201
+      expect schedule(office.manager, draft, none, ends, [code]).status() == 201
+      for page in ["card", "quote?cash=500"] {
+        expect office.pricer.get("/branches/{code}/{page}").text_at("expires_local") == local
+      }
+    }
+  })
+}
+
+test "a card ignores a query parameter that it doesn't take" {
+  with_server(() => {
+    expect office_with(sample_table).agent.get("/branches/deira/card?colour=red").status() == 200
   })
 }
 

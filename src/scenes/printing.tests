@@ -1,9 +1,10 @@
 // The printed pages: rate cards, and then slips.
-import json
-import server/scenarios
+import server/scenarios { TestClient }
 import ../main { with_server }
 import ./office { office_with, open_office }
-import ./requests { ask, coin_line, date, schedule, slip, wait_past }
+import ./requests {
+  ask, coin_line, date, log_in, outline, put_branch, schedule, set_coin, slip, wait_past,
+}
 import ./tables { march, sample_table, with_payout_step }
 
 with scenarios
@@ -50,13 +51,26 @@ test "a printed card shows all of an example's working, and each of a promotion'
   })
 }
 
+test "a promotion that no payment can get is accepted and printed, and changes no quote" {
+  with_server(() => {
+    malaki = `{"name": "Malaki", "from": 5000, "bonus": 1000}`
+    agent = office_with(sample_table.replace(`"bonus": 100}`, `"bonus": 100}, ` + malaki)).agent
+    expect agent.get("/branches/deira/card.html").body.contains(
+      "<bdi>Malaki</bdi>:</b> a bonus of ₱1,000.00, if you hand over at least AED 5,000.00"
+    )
+
+    quote = ask(agent, "cash=5000")
+    expect outline(quote, 0) == "quote 3000.000 for 45694.00, change 2000.000, at_limit true"
+    expect quote.text_at("methods.0.quote.promotion") == "Pasalubong"
+  })
+}
+
 // A browser lays out a line as a whole, apart from what's in a <bdi> or a block of its own.
 test "a name that runs from right to left doesn't reorder the rest of its line" {
   with_server(() => {
     office = open_office()
     eid = "عيد"
-    branch = json.object().put("name", eid).put("currency", "AED").put("time_zone", "Asia/Dubai")
-    expect office.manager.put("/branches/deira", branch.finish()).status() == 200
+    expect put_branch(office.manager, "deira", name: eid).status() == 200
 
     // Every name in the table begins with the same word.
     table = sample_table.replace(`"name": "`, "\"name\": \"{eid} ")
@@ -72,8 +86,7 @@ test "a name that runs from right to left doesn't reorder the rest of its line" 
 test "a slip shows each method's working and change, and says when its limit is reached" {
   with_server(() => {
     office = office_with(sample_table)
-    branch = `{"name":"Deira","currency":"AED","time_zone":"Asia/Dubai"}`
-    expect office.manager.put("/branches/deira", branch).status() == 200
+    expect put_branch(office.manager, "deira", name: "Deira").status() == 200
     card = office.agent.get("/branches/deira/card")
 
     text = slip(office.agent, "cash=5000")
@@ -92,6 +105,40 @@ test "a slip shows each method's working and change, and says when its limit is 
 
     expect office.agent.get("/branches/satwa/quote.html?cash=5000").status() == 403
     expect office.agent.get("/branches/deira/quote.html?cash=500.1").status() == 400
+  })
+}
+
+// Opens Deira in another currency, with a release of one method that has one band.
+fn release_in(currency: Str, coin: Str, band: Str, max_payment: Int) -> TestClient {
+  root = log_in("root")
+  expect put_branch(root, "deira", currency).status() == 201
+  expect set_coin(root, currency, coin).status() == 201
+  table = """
+    \{"name":"Abroad","currency":"{currency}","smallest_coin":{coin},
+     "methods":[\{"name":"Bank","max_payment":{max_payment},"bands":[{band}]}]}
+    """
+  expect schedule(root, root.post("/drafts", table).text_at("id"), none, date(9)).status() == 201
+  root
+}
+
+test "a slip in yen has no decimal places" {
+  with_server(() => {
+    root = release_in("JPY", "1", `{"from":1000,"fee":500,"rate":0.38}`, 100_000)
+    text = slip(root, "cash=120000")
+    expect text.contains("Handing over at most JPY 120,000 |")
+    expect text.contains(
+      "it takes at most JPY 100,000. | Hand over: JPY 100,000 | Fee: JPY 500 | Pesos per JPY: 0.38 | Arrives: ₱37,810.00 | Your change: JPY 20,000 |"
+    )
+    expect text.contains(coin_line("JPY 1"))
+  })
+}
+
+test "a slip in dinars has three decimal places" {
+  with_server(() => {
+    root = release_in("KWD", "0.005", `{"from":5,"fee":1.25,"rate":185.5}`, 1_000)
+    expect slip(root, "pesos=10000").contains(
+      "Hand over: KWD 55.160 | Fee: KWD 1.250 | Pesos per KWD: 185.5 | Arrives: ₱10,000.30 |"
+    )
   })
 }
 
@@ -159,8 +206,7 @@ test "a slip prints each name as its characters, where it can't reorder a line" 
   with_server(() => {
     office =
       office_with(sample_table.replace("Cash pickup", "<b>Cash").replace("Pasalubong", "<i>Gift"))
-    branch = `{"name":"<u>Deira","currency":"AED","time_zone":"Asia/Dubai"}`
-    expect office.manager.put("/branches/deira", branch).status() == 200
+    expect put_branch(office.manager, "deira", name: "<u>Deira").status() == 200
 
     html = office.agent.get("/branches/deira/quote.html?cash=1000").body
     expect html.contains("<h2>&lt;b&gt;Cash</h2>") and html.contains("<bdi>&lt;b&gt;Cash</bdi>")

@@ -4,8 +4,8 @@ import server/scenarios { anonymous, kill, start, wait }
 import ../main { with_server }
 import ./office { office_with, open_office }
 import ./requests {
-  add_user, ask, ask_at, date, log_in, offer_in, outline, schedule, set_clock, set_coin, wait_past,
-  withdraw,
+  add_user, ask, ask_at, date, log_in, offer_in, outline, put_branch, schedule, set_clock, set_coin,
+  wait_past, withdraw,
 }
 import ./tables { april, march, sample_table, with_payout_step }
 
@@ -200,6 +200,21 @@ test "pricing staff get the quote that a branch would have given at a past time"
     expect office.pricer.get("/branches/deira/quote.html?cash=1000&at=2027-12-15T05:00:00Z")
         .status()
       == 400
+  })
+}
+
+test "a past quote has the branch's name and time zone as they are today" {
+  with_server(() => {
+    office = office_with(sample_table)
+    quote = ask(office.agent, "cash=500")
+    expect quote.text_at("expires_local") == "9 Mar 2027 04:00 (UTC+04:00)"
+    moved = put_branch(office.manager, "deira", zone: "Asia/Manila", name: "Deira Creek")
+    expect moved.status() == 200
+
+    past = ask(office.pricer, "cash=500&at={quote.text_at("issued_at")}")
+    for field in ["methods", "expires_at"] { expect past.json_at(field) == quote.json_at(field) }
+    expect past.text_at("branch.name") == "Deira Creek"
+    expect past.text_at("expires_local") == "9 Mar 2027 08:00 (UTC+08:00)"
   })
 }
 

@@ -38,9 +38,10 @@ pub fn put_branch(
   code: Str,
   currency: Str = "AED",
   zone: Str = "Asia/Dubai",
+  name: Text? = none,
 ) -> Reply {
-  body = json.object().put("name", "Branch {code}").put("currency", currency).put("time_zone", zone)
-  client.put("/branches/{code}", body.finish())
+  body = json.object().put("name", name else "Branch {code}").put("currency", currency)
+  client.put("/branches/{code}", body.put("time_zone", zone).finish())
 }
 
 pub fn set_coin(client: TestClient, currency: Str, coin: Str) -> Reply {
