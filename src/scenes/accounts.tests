@@ -1,4 +1,4 @@
-// Adding and removing staff, and their passwords.
+// Adding and removing staff, their passwords and their sessions.
 import tasks
 import server/scenarios { anonymous }
 import ../main { with_server }
@@ -99,5 +99,15 @@ test "a user replaces the password that they were given" {
     expect anonymous().post("/login", `{"name":"ana","password":"ana password"}`).status() == 401
     login = anonymous().post("/login", `{"name":"ana","password":"only ana knows"}`)
     expect login.text_at("role") == "agent" and login.text_at("branch") == "deira"
+  })
+}
+
+test "logging out ends only that session, and the health check needs none" {
+  with_server(() => {
+    (first, second) = (open_office().agent, log_in("ana"))
+    expect first.post("/logout", "").status() == 204
+    expect first.get("/branches/deira/card").status() == 401
+    expect second.get("/branches/deira/card").status() == 404
+    expect anonymous().get("/healthz").status() == 200
   })
 }

@@ -42,6 +42,54 @@ test "a table with a backward step is refused, and nothing is saved" {
   })
 }
 
+// Returns a JSON list of the items numbered from 1 through `count`.
+fn list_of(count: Size, item: fn(Int) -> Text) -> Text {
+  "[{List.filled_by(count, i => item(i + 1)).join(",")}]"
+}
+
+// Returns a table that has this many of each thing, and nothing else wrong with it.
+fn table_with(
+  name: Str = "Limits",
+  methods: Size = 1,
+  examples: Size = 1,
+  bands: Size = 1,
+  promotions: Size = 0,
+) -> Text {
+  terms = """
+    "max_payment":5000,"bands":{list_of(bands, n => "\{\"from\":{50 * n},\"fee\":5,\"rate\":15}")},
+    "promotions":{list_of(promotions, n => "\{\"name\":\"Promotion {n}\"}")}
+    """
+  """
+    \{"name":"{name}","currency":"AED","smallest_coin":0.25,
+     "example_pesos":{list_of(examples, n => "{1_000 * n}")},
+     "methods":{list_of(methods, n => "\{\"name\":\"Method {n}\",{terms}}")}}
+    """
+}
+
+test "a table that's outside a limit is refused with that limit, and isn't saved" {
+  with_server(() => {
+    pricer = open_office().pricer
+    cases: List<(Text, Text)> = [
+      (table_with(methods: 21), "must have 1 to 20 methods"),
+      (table_with(methods: 0), "must have 1 to 20 methods"),
+      (table_with(examples: 31), "must have 1 to 30 example_pesos"),
+      (table_with(examples: 0), "must have 1 to 30 example_pesos"),
+      (table_with(promotions: 21), "methods[0]: can have at most 20 promotions"),
+      (table_with(bands: 51), "methods[0]: must have 1 to 50 bands"),
+      (table_with(name: "n".repeat(201)), "name: must have 1 to 200 bytes of text"),
+      (table_with(name: " "), "name: must have 1 to 200 bytes of text"),
+    ]
+    for (table, message) in cases {
+      refusal = pricer.post("/drafts", table)
+      expect refusal.status() == 400 and refusal.text_at("message") == message
+    }
+
+    expect pricer.get("/drafts").int_at("items.size") == 0
+    largest = table_with("n".repeat(200), methods: 20, examples: 30, bands: 50, promotions: 20)
+    expect pricer.post("/drafts", largest).status() == 201
+  })
+}
+
 test "of two edits to one revision, only one is saved" {
   with_server(() => {
     pricer = open_office().pricer

@@ -1,4 +1,4 @@
-// Scheduling a draft as a release.
+// Scheduling a draft as a release, and listing both.
 import tasks
 import server/scenarios
 import ../main { with_server }
@@ -41,6 +41,16 @@ test "a release with a bad time or branch is refused whole" {
       == "wrong_currency"
     expect manager.get("/releases").int_at("items.size") == 0
     expect schedule(manager, draft, date(2), date(5)).status() == 201
+  })
+}
+
+test "a release has at most 5,000 branches" {
+  with_server(() => {
+    office = open_office()
+    codes = List.filled_by(5_001, i => "b{i}")
+    refusal = schedule(office.manager, office.draft(march), none, date(9), codes)
+    expect refusal.status() == 400
+    expect refusal.text_at("message") == "A release has 1 to 5,000 branches."
   })
 }
 
@@ -92,6 +102,31 @@ test "a time is refused if it couldn't be sent back in RFC 3339" {
     )
     expect office.pricer.post("/drafts", table).status() == 400
     expect office.pricer.put("/drafts/{draft}?revision=1", table).status() == 400
+  })
+}
+
+test "drafts and releases are listed a page at a time, the last that was made first" {
+  with_server(() => {
+    office = open_office()
+    for (name, day) in [("A", 8), ("B", 6), ("C", 4)] {
+      draft = office.draft(march.replace("March", name))
+      expect schedule(office.manager, draft, date(day), date(day + 1)).status() == 201
+    }
+
+    for path in ["/drafts", "/releases"] {
+      first = office.pricer.get("{path}?limit=2")
+      expect first.int_at("items.size") == 2
+      expect first.text_at("items.0.name") == "C" and first.text_at("items.1.name") == "B"
+
+      last = office.pricer.get("{path}?limit=2&from={first.text_at("next")}")
+      expect last.int_at("items.size") == 1 and last.text_at("items.0.name") == "A"
+      expect last.json_at("next") == "null"
+
+      for limit in [0, 201] {
+        refusal = office.pricer.get("{path}?limit={limit}")
+        expect refusal.status() == 400 and refusal.text_at("field") == "limit"
+      }
+    }
   })
 }
 

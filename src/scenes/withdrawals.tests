@@ -1,4 +1,4 @@
-// What a withdrawal's request may say. plain_list.tests covers what a withdrawal does.
+// A withdrawal's request, and its retries. plain_list.tests covers what it does to the branches.
 import json
 import server/scenarios
 import ../main { with_server }
@@ -68,5 +68,28 @@ test "a withdrawal that says anything more gets 400, and changes nothing" (
 
     expect manager.get("/releases/{id}").body == before
     expect manager.get("/branches/deira/card").text_at("release") == id
+  })
+}
+
+test "a withdrawal whose body is over 64 KiB gets 413, and changes nothing" {
+  with_server(() => {
+    manager = office_with(sample_table).manager
+    id = manager.get("/releases").text_at("items.0.id")
+    refusal = manager.post("/releases/{id}/withdraw", "\{{" ".repeat(70_000)}}")
+    expect refusal.status() == 413 and refusal.text_at("error") == "too_large"
+    expect manager.get("/branches/deira/card").text_at("release") == id
+  })
+}
+
+test "a withdrawal that's sent again gets the same reply with its key, and 409 without" {
+  with_server(() => {
+    manager = office_with(sample_table).manager
+    id = manager.get("/releases").text_at("items.0.id")
+    keyed = manager.with_header("idempotency-key", "wrong-rate")
+    (first, again) = (withdraw(keyed, id), withdraw(keyed, id))
+    expect first.status() == 200 and again.status() == 200 and again.body == first.body
+
+    refusal = withdraw(manager, id)
+    expect refusal.status() == 409 and refusal.text_at("error") == "already_over"
   })
 }
