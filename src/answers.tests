@@ -1,9 +1,9 @@
 import ./model { coin, hour, Sketch }
-import ./prices { Band, PriceTable }
+import ./prices { Band }
+import ./samples { judged_table, sound_table }
 
 fn answer_for(asked: Asked, method: Method) -> Answer {
-  table = PriceTable { name: "Test", currency: "AED", smallest_coin: coin, methods: [method] }
-  :sound(prices) = steps.judge(table) else panic("the method has a backward step")
+  prices = sound_table([method], coin)
   Answer(asked, prices.table.methods[0], prices.table.smallest_coin, hour(0))
 }
 
@@ -34,8 +34,7 @@ test "a method that never delivers anything has no quote, and no nearest one" {
 test "answers agree with trying every coin" (sketch: Sketch, coarseness: model.Few) {
   var method = sketch.method()
   if coarseness > 0 { method.payout_step = Pesos.units(2_500 * coarseness) }
-  table = PriceTable { name: "Test", currency: "AED", smallest_coin: coin, methods: [method] }
-  :sound(prices) = steps.judge(table) else return
+  prices = judged_table([method], coin) else return
 
   for n in -1..=model.last_hour {
     useful = model.every_payment(method, hour(n)).filter(it => it.1 > 0)

@@ -1,37 +1,22 @@
 import ./model { coin, hour }
-import ./prices { Band, Method, PriceTable, Promotion }
-import ./state { Edition, Signature }
-import ./steps
+import ./prices { Method, Promotion }
+import ./samples { bank, release_of, sound_table, state_with_deira }
 
 // Release "a" runs from hour 1 to hour 5, and "b" from there to hour 6. Only the second method has
 // a promotion, from hour 2 to hour 3.
-fn calendar() -> State {
-  bank = Method { name: "Bank", max_payment: 900, bands: [Band { from: 10, fee: 1, rate: 15 }] }
+fn two_releases() -> State {
   payday = Promotion { name: "Payday", starts: hour(2), ends: hour(3), bonus: 50 }
   wallet = Method { ..bank, name: "Wallet", promotions: [payday] }
-  table = PriceTable { name: "Test", currency: "AED", smallest_coin: coin, methods: [bank, wallet] }
-  :sound(sound) = steps.judge(table) else panic("the table has no steps")
+  prices = sound_table([bank, wallet], coin)
 
-  var state = State {}
-  for (id, starts, ends) in [("a", hour(1), hour(5)), ("b", hour(5), hour(6))] {
-    scheduled = Signature { by: "mara", at: hour(0) }
-    state.editions.insert(("deira", ends), Edition { release: id, starts })
-    state.releases.insert(id, Release {
-      draft: "d",
-      revision: 1,
-      prices: sound,
-      branches: ["deira"],
-      starts,
-      ends,
-      scheduled,
-    })
-  }
-
+  var state = state_with_deira()
+  calendar.publish(edit state, "a", release_of(1, 5, prices))
+  calendar.publish(edit state, "b", release_of(5, 6, prices))
   state
 }
 
 fn outline(at: Moment) -> Text {
-  card = issue(calendar(), "deira", at) else return "no card"
+  card = issue(two_releases(), "deira", at) else return "no card"
   promotions = card.prices.methods[1].promotions.map(it => it.name).join(", ")
   "{card.release} [{promotions}] until {card.expires_at}"
 }

@@ -1,5 +1,6 @@
 import ./model { coin, hour, Sketch }
-import ./prices { Band, PriceTable }
+import ./prices { Band }
+import ./samples { judged_table, sound_table }
 
 fn example_for(
   pesos: PesoAmount,
@@ -7,8 +8,7 @@ fn example_for(
   smallest_coin: Coin,
   at: Moment = hour(0),
 ) -> Example? {
-  table = PriceTable { name: "Test", currency: "AED", smallest_coin, methods: [method] }
-  :sound(prices) = steps.judge(table) else panic("the method has a backward step")
+  prices = sound_table([method], smallest_coin)
   work_out(pesos, prices.table.methods[0], prices.table.smallest_coin, at)
 }
 
@@ -40,8 +40,7 @@ test "of payments that deliver the same, the smallest is given" {
 
 test "examples agree with trying every coin" (sketch: Sketch) {
   method = sketch.method()
-  table = PriceTable { name: "Test", currency: "AED", smallest_coin: coin, methods: [method] }
-  :sound(prices) = steps.judge(table) else return
+  prices = judged_table([method], coin) else return
 
   for n in -1..=model.last_hour {
     all = model.every_payment(method, hour(n))

@@ -1,36 +1,15 @@
 import ./model { hour }
-import ./prices { Band, Method, PriceTable }
-import ./state { Branch, Signature }
-import ./steps
-
-fn signed_at(n: Int) -> Signature { Signature { by: "mara", at: hour(n) } }
-
-fn schedule(edit state: State, id: Str, starts: Int, ends: Int) {
-  bank = Method { name: "Bank", max_payment: 100, bands: [Band { from: 10, fee: 1, rate: 15 }] }
-  table = PriceTable { name: "Test", currency: "AED", smallest_coin: 1, methods: [bank] }
-  :sound(prices) = steps.judge(table) else panic("one band has no steps")
-
-  state.branches.put("deira", Branch { name: "Deira", currency: "AED", time_zone: "Asia/Dubai" })
-  calendar.publish(edit state, id, Release {
-    draft: "d",
-    revision: 1,
-    prices,
-    branches: ["deira"],
-    starts: hour(starts),
-    ends: hour(ends),
-    scheduled: signed_at(0),
-  })
-}
+import ./samples { release_of, signed_at, state_with_deira }
 
 fn id_at(state: State, at: Moment) -> Text { release_at(state, "deira", at)?.0 else "none" }
 
 test "a release counts from its start until the very microsecond that it ends or is withdrawn" {
-  var state = State {}
-  schedule(edit state, "a", 1, 9)
-  schedule(edit state, "b", 9, 12)
+  var state = state_with_deira()
+  calendar.publish(edit state, "a", release_of(1, 9))
+  calendar.publish(edit state, "b", release_of(9, 12))
   _ = calendar.withdraw(edit state, "a", signed_at(3))
   _ = calendar.withdraw(edit state, "b", signed_at(4))  // It never starts.
-  schedule(edit state, "c", 5, 10)
+  calendar.publish(edit state, "c", release_of(5, 10))
 
   changes = [(1, "none", "a"), (3, "a", "none"), (5, "none", "c"), (9, "c", "c"), (10, "c", "none")]
   for (n, just_before, from_then) in changes {
@@ -41,24 +20,24 @@ test "a release counts from its start until the very microsecond that it ends or
 }
 
 test "a release is found after an earlier version cleared its edition" {
-  var state = State {}
-  schedule(edit state, "a", 1, 2)
+  var state = state_with_deira()
+  calendar.publish(edit state, "a", release_of(1, 2))
   state.editions.remove(("deira", hour(2)))
   expect id_at(state, hour(1)) == "a"
 }
 
 test "a release that's scheduled with the clock set back doesn't replace the one that was offered" {
-  var state = State {}
-  schedule(edit state, "a", 1, 9)
+  var state = state_with_deira()
+  calendar.publish(edit state, "a", release_of(1, 9))
   _ = calendar.withdraw(edit state, "a", signed_at(5))
-  schedule(edit state, "b", 3, 7)
+  calendar.publish(edit state, "b", release_of(3, 7))
   expect id_at(state, hour(4)) == "a" and id_at(state, hour(5)) == "b"
 }
 
 test "a release has each new end from the very microsecond that it's extended" {
-  var state = State {}
-  schedule(edit state, "a", 1, 5)
-  schedule(edit state, "b", 20, 30)
+  var state = state_with_deira()
+  calendar.publish(edit state, "a", release_of(1, 5))
+  calendar.publish(edit state, "b", release_of(20, 30))
   for (n, ends) in [(2, 6), (4, 7), (4, 8), (7, 9)] {
     _ = calendar.extend(edit state, "a", hour(ends), signed_at(n))
   }
@@ -71,8 +50,8 @@ test "a release has each new end from the very microsecond that it's extended" {
 }
 
 test "an extension that's made with the clock set back doesn't replace the end that was offered" {
-  var state = State {}
-  schedule(edit state, "a", 1, 5)
+  var state = state_with_deira()
+  calendar.publish(edit state, "a", release_of(1, 5))
   _ = calendar.extend(edit state, "a", hour(7), signed_at(4))
   _ = calendar.extend(edit state, "a", hour(9), signed_at(2))
   expect [1, 3, 4].map(n => end_at(state, "a", hour(n))) == [hour(5), hour(5), hour(9)]

@@ -2,36 +2,30 @@
 // would notice if a rule were weakened or removed.
 
 import ./model { hour }
-import ./prices { Band, Method, PriceTable, Promotion }
+import ./prices { Method, Promotion }
+import ./samples { bank, deira, release_of, signed_at, sound_table, state_with_deira }
 
-const signature = Signature { by: "mara", at: hour(0) }
-const deira = Branch { name: "Deira", currency: "AED", time_zone: "Asia/Dubai" }
+// Every change is made at hour 0.
+const signature = signed_at(0)
 
-fn sample_prices(name: Name) -> SoundTable {
-  bank = Method { name: "Bank", max_payment: 100, bands: [Band { from: 10, fee: 1, rate: 15 }] }
-  table = PriceTable { name, currency: "AED", smallest_coin: 1, methods: [bank] }
-  :sound(passed) = steps.judge(table) else panic("one band has no steps")
-  passed
-}
+fn other_prices() -> SoundTable { sound_table([Method { ..bank, name: "Wallet" }]) }
 
-fn add_release(edit state: State, id: Str, starts: Int, ends: Int, table: Name = "March") {
+// Unlike `calendar.publish`, this checks nothing.
+fn add_release(
+  edit state: State,
+  id: Str,
+  starts: Int,
+  ends: Int,
+  prices: SoundTable = sound_table(),
+) {
   state.editions.put(("deira", hour(ends)), Edition { release: id, starts: hour(starts) })
-  state.releases.put(id, Release {
-    draft: "d",
-    revision: 1,
-    prices: sample_prices(table),
-    branches: ["deira"],
-    starts: hour(starts),
-    ends: hour(ends),
-    scheduled: signature,
-  })
+  state.releases.put(id, release_of(starts, ends, prices))
 }
 
 fn sample_state() -> State {
-  var state = State {}
-  state.branches.put("deira", deira)
+  var state = state_with_deira()
   state.coins.put("AED", 1)
-  state.drafts.put("d", Draft { revision: 1, prices: sample_prices("March") })
+  state.drafts.put("d", Draft { revision: 1, prices: sound_table() })
   add_release(edit state, "r", 10, 20)
   state
 }
@@ -103,7 +97,7 @@ test "an agent never changes a draft" {
 }
 
 test "an edited draft gets a new revision" {
-  edited = Draft { revision: 1, prices: sample_prices("April") }
+  edited = Draft { revision: 1, prices: other_prices() }
   expect broken_rule(:pricing, state => state.drafts.put("d", Draft { ..edited, revision: 2 }))
     is none
   expect broken_rule(:pricing, state => state.drafts.put("d", edited))
@@ -111,7 +105,7 @@ test "an edited draft gets a new revision" {
 }
 
 test "a draft is saved with its currency's coin, if there is one" {
-  draft = Draft { revision: 2, prices: sample_prices("March") }
+  draft = Draft { revision: 2, prices: sound_table() }
   id = each("d", "new")
   var before = sample_state()
   expect broken_rule_from(before, :pricing, state => state.drafts.put(id, draft)) is none
@@ -138,7 +132,7 @@ test "a release is scheduled or extended with its currency's coin" {
 }
 
 test "the drafts never grow past their limit" {
-  draft = Draft { revision: 1, prices: sample_prices("March") }
+  draft = Draft { revision: 1, prices: sound_table() }
   count = each(999, 1_000, 1_002)
   var before = sample_state()
   for n in 1..count { before.drafts.put("d{n}", draft) }
@@ -150,19 +144,15 @@ test "the drafts never grow past their limit" {
 
 test "no new or extended table has two methods that read alike" {
   rule = "no new or extended table has two methods that read alike"
-  table = sample_prices("March").table
-  methods = table.methods + [Method { ..table.methods[0], name: "B ank" }]
-  :sound(prices) = steps.judge(PriceTable { ..table, methods }) else panic("it has no steps")
+  prices = sound_table([bank, Method { ..bank, name: "B ank" }])
   twice = Draft { revision: 1, prices }
   expect broken_rule(:pricing, state => state.drafts.put("e", twice)) == rule
 
   // One that was saved before this rule can't be released.
   var before = sample_state()
   before.drafts.put("d", twice)
-  expect broken_rule_from(before, :manager, state => {
-    add_release(edit state, "s", 20, 30)
-    _ = state.releases.update("s", it => { it.prices = prices })
-  }) == rule
+  expect broken_rule_from(before, :manager, state => add_release(edit state, "s", 20, 30, prices))
+    == rule
 
   // If it was released already, it can't be extended, but can still be withdrawn.
   _ = before.releases.update("r", it => { it.prices = prices })
@@ -176,20 +166,16 @@ test "every new time can be written in RFC 3339" {
   expect broken_rule(:manager, state => add_release(edit state, "s", 20, too_late)) == rule
   expect broken_rule(:manager, state => extend(edit state, too_late)) == rule
 
-  var table = sample_prices("March").table
   promotions: List<Promotion> = [Promotion { name: "Long", ends: hour(too_late) }]
-  table.methods = [Method { ..table.methods[0], promotions }]
-  :sound(prices) = steps.judge(table) else panic("it has no steps")
+  prices = sound_table([Method { ..bank, promotions }])
   expect broken_rule(:pricing, state => state.drafts.put("e", Draft { revision: 1, prices }))
     == rule
 
   // One that was saved before this rule can't be released.
   var before = sample_state()
   before.drafts.put("d", Draft { revision: 1, prices })
-  expect broken_rule_from(before, :manager, state => {
-    add_release(edit state, "s", 20, 30)
-    _ = state.releases.update("s", it => { it.prices = prices })
-  }) == rule
+  expect broken_rule_from(before, :manager, state => add_release(edit state, "s", 20, 30, prices))
+    == rule
 
   // If it was released already, it can't be extended, but can still be withdrawn.
   _ = before.releases.update("r", it => { it.prices = prices })
@@ -207,7 +193,7 @@ test "only a manager publishes, extends or withdraws" {
 }
 
 test "a release has the prices of the revision that it names" {
-  expect broken_rule(:manager, state => add_release(edit state, "s", 20, 30, "April"))
+  expect broken_rule(:manager, state => add_release(edit state, "s", 20, 30, other_prices()))
     == "a release has the prices of the revision that it names"
 }
 
@@ -227,10 +213,10 @@ test "a withdrawal is dated when it's made" {
 
 test "a release only changes by being extended or withdrawn" {
   rule = "a release only changes by being extended or withdrawn"
-  april = sample_prices("April")
+  other = other_prices()
   expect broken_rule(:manager, state => withdraw(edit state)) is none
   expect broken_rule(:manager, state => {
-    _ = state.releases.update("r", it => { it.prices = april })
+    _ = state.releases.update("r", it => { it.prices = other })
   }) == rule
 
   expect broken_rule(:manager, state => state.releases.remove("r")) == rule
@@ -239,7 +225,7 @@ test "a release only changes by being extended or withdrawn" {
   expect broken_rule(:manager, state => extend(edit state, 19)) == rule
   expect broken_rule(:manager, state => {
     extend(edit state)
-    _ = state.releases.update("r", it => { it.prices = april })
+    _ = state.releases.update("r", it => { it.prices = other })
   }) == rule
 
   // A withdrawal is final.
@@ -311,7 +297,7 @@ test "an edition matches its release, and overlaps no other" {
 test "an edition needs a branch that takes its release's currency" {
   var before = State {}
   before.coins.put("AED", 1)
-  before.drafts.put("d", Draft { revision: 1, prices: sample_prices("March") })
+  before.drafts.put("d", Draft { revision: 1, prices: sound_table() })
   if each(false, true) {
     before.branches.put("deira", Branch { ..deira, currency: "USD" })
   }
