@@ -12,8 +12,8 @@ from concurrent.futures import ThreadPoolExecutor
 from pathlib import Path
 
 sys.path.insert(0, str(Path(__file__).parent.parent / "test"))
-from full_store import fill, midnight, open_office
-from run import call, largest_table, running_server, send
+from filling import fill, midnight, open_office
+from harness import call, largest_table, longest_codes, running_server, send
 
 CLIENTS = 32
 
@@ -41,7 +41,7 @@ def withdraw_while_fetching(token, ids, paths):
 
 
 def main():
-    codes = [str(i).ljust(64, "b") for i in range(5_000)]
+    codes = longest_codes()
     with running_server(STET_MEMORY="512M"):
         token, plan = open_office(largest_table(0), codes)
         call(token, "POST", "/releases", dict(plan, ends=midnight(0)), 201)

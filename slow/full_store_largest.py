@@ -9,7 +9,7 @@ import sys
 from pathlib import Path
 
 sys.path.insert(0, str(Path(__file__).parent.parent / "test"))
-from full_store import withdraw_when_full
-from run import largest_table
+from filling import withdraw_when_full
+from harness import largest_table, longest_codes
 
-withdraw_when_full("512M", largest_table(0), [str(i).ljust(64, "b") for i in range(5_000)])
+withdraw_when_full("512M", largest_table(0), longest_codes())

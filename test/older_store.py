@@ -4,7 +4,7 @@ table, less Pasko, at the branches b0 to b4999 from 8 January 2027 until 8 March
 import tarfile
 from pathlib import Path
 
-from run import ADMIN, call, running_server
+from harness import ADMIN, call, running_server
 
 STORE = Path("older").resolve()
 
