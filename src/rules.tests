@@ -1,5 +1,5 @@
-// These tests break each rule in `State.rules` on purpose. The routes never do, so nothing else
-// would notice if a rule were weakened or removed.
+// These tests break each rule on purpose, in the order of rules.stet. The routes never do, so
+// nothing else would notice if a rule were weakened or removed.
 
 import ./model { hour }
 import ./prices { Method, Promotion }
@@ -57,23 +57,15 @@ fn broken_rule_from(before: State, role: Role, make_edit: fn(edit State)) -> Tex
   tx.broken_rule.map(rule => "{rule.text()}")
 }
 
+test "an agent never changes a draft" {
+  expect broken_rule(:pricing, state => state.drafts.remove("d")) is none
+  expect broken_rule(:agent, state => state.drafts.remove("d")) == "an agent never changes a draft"
+}
+
 test "only a manager changes a branch" {
   expect broken_rule(:manager, state => state.branches.put("satwa", deira)) is none
   expect broken_rule(:pricing, state => state.branches.put("satwa", deira))
     == "only a manager changes a branch"
-}
-
-test "a branch keeps its currency" {
-  rule = "a branch keeps its currency"
-  in_dollars = Branch { ..deira, currency: "USD" }
-  expect broken_rule(:manager, state => state.branches.put("deira", in_dollars)) == rule
-  expect broken_rule(:manager, state => state.branches.remove("deira")) == rule
-}
-
-test "only an admin assigns an agent to a branch" {
-  expect broken_rule(:admin, state => state.agent_branches.put("bo", "deira")) is none
-  expect broken_rule(:manager, state => state.agent_branches.put("bo", "deira"))
-    == "only an admin assigns an agent to a branch"
 }
 
 test "only a manager sets a coin" {
@@ -84,24 +76,33 @@ test "only a manager sets a coin" {
   expect broken_rule(:pricing, state => state.coins.remove("AED")) == rule
 }
 
+test "only a manager publishes, extends or withdraws" {
+  expect broken_rule(:manager, state => add_release(edit state, "s", 20, 30)) is none
+  expect broken_rule(:manager, state => extend(edit state)) is none
+
+  rule = "only a manager publishes, extends or withdraws"
+  expect broken_rule(:pricing, state => add_release(edit state, "s", 20, 30)) == rule
+  expect broken_rule(:pricing, state => extend(edit state)) == rule
+}
+
+test "only an admin assigns an agent to a branch" {
+  expect broken_rule(:admin, state => state.agent_branches.put("bo", "deira")) is none
+  expect broken_rule(:manager, state => state.agent_branches.put("bo", "deira"))
+    == "only an admin assigns an agent to a branch"
+}
+
+test "a branch keeps its currency" {
+  rule = "a branch keeps its currency"
+  in_dollars = Branch { ..deira, currency: "USD" }
+  expect broken_rule(:manager, state => state.branches.put("deira", in_dollars)) == rule
+  expect broken_rule(:manager, state => state.branches.remove("deira")) == rule
+}
+
 test "setting a coin changes no release" {
   expect broken_rule(:manager, state => {
     state.coins.put("AED", 0.5)
     withdraw(edit state)
   }) == "setting a coin changes no release"
-}
-
-test "an agent never changes a draft" {
-  expect broken_rule(:pricing, state => state.drafts.remove("d")) is none
-  expect broken_rule(:agent, state => state.drafts.remove("d")) == "an agent never changes a draft"
-}
-
-test "an edited draft gets a new revision" {
-  edited = Draft { revision: 1, prices: other_prices() }
-  expect broken_rule(:pricing, state => state.drafts.put("d", Draft { ..edited, revision: 2 }))
-    is none
-  expect broken_rule(:pricing, state => state.drafts.put("d", edited))
-    == "an edited draft gets a new revision"
 }
 
 test "a draft is saved with its currency's coin, if there is one" {
@@ -129,6 +130,14 @@ test "a release is scheduled or extended with its currency's coin" {
   expect broken_rule_from(before, :manager, state => add_release(edit state, "s", 20, 30)) == rule
   expect broken_rule_from(before, :manager, state => extend(edit state)) == rule
   expect broken_rule_from(before, :manager, state => withdraw(edit state)) is none
+}
+
+test "an edited draft gets a new revision" {
+  edited = Draft { revision: 1, prices: other_prices() }
+  expect broken_rule(:pricing, state => state.drafts.put("d", Draft { ..edited, revision: 2 }))
+    is none
+  expect broken_rule(:pricing, state => state.drafts.put("d", edited))
+    == "an edited draft gets a new revision"
 }
 
 test "the drafts never grow past their limit" {
@@ -181,15 +190,6 @@ test "every new time can be written in RFC 3339" {
   _ = before.releases.update("r", it => { it.prices = prices })
   expect broken_rule_from(before, :manager, state => extend(edit state)) == rule
   expect broken_rule_from(before, :manager, state => withdraw(edit state)) is none
-}
-
-test "only a manager publishes, extends or withdraws" {
-  expect broken_rule(:manager, state => add_release(edit state, "s", 20, 30)) is none
-  expect broken_rule(:manager, state => extend(edit state)) is none
-
-  rule = "only a manager publishes, extends or withdraws"
-  expect broken_rule(:pricing, state => add_release(edit state, "s", 20, 30)) == rule
-  expect broken_rule(:pricing, state => extend(edit state)) == rule
 }
 
 test "a release has the prices of the revision that it names" {
