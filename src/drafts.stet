@@ -2,21 +2,17 @@
 import error
 import json { Json }
 import server/http { Request, Response }
-import server/saved_state
 import server/verbs { Verbs }
 import ./access { Pricer }
 import ./currencies
 import ./paging { Page, Wanted }
 import ./prices { PriceTable }
-import ./sheets { Sheet }
 import ./state { database, Draft, max_drafts }
 import ./steps { BackwardStep, SoundTable }
-import ./times { Time }
 
 pub fn add_routes(edit router: http.Router<Text>) {
   router.read("GET /drafts", list)
   router.read("GET /drafts/:id", show)
-  router.read("GET /drafts/:id/preview", preview)
   router.write("DELETE /drafts/:id", delete)
 
   router.with(http.Options { max_body: 1 << 20 }, group => {
@@ -44,18 +40,6 @@ data DraftReply is Json { id: Text, revision: Int, table: PriceTable }
 fn show(_: Pricer, id: Str) -> DraftReply {
   draft = error.found(database.state().drafts.get(id))
   DraftReply { id, revision: draft.revision, table: draft.prices.table }
-}
-
-data When is http.Query { at: Time? }
-data Preview is Json { revision: Int, at: Moment, changes_at: Moment?, prices: Sheet }
-
-fn preview(_: Pricer, id: Str, when: When) -> Preview {
-  claim never uses tasks except [saved_state.Store.state]  // as for a card, in branches.stet
-
-  at = when.at else Clock.now()
-  draft = error.found(database.state().drafts.get(id))
-  changes_at = sheets.next_change(draft.prices.table, at)
-  Preview { revision: draft.revision, at, changes_at, prices: Sheet(draft.prices, at) }
 }
 
 fn create(pricer: Pricer, request: Request, table: PriceTable) -> Response {

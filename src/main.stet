@@ -16,6 +16,7 @@ import ./accounts
 import ./branches
 import ./currencies
 import ./drafts
+import ./price_routes
 import ./releases
 import ./state { database }
 
@@ -24,6 +25,7 @@ fn add_routes(edit router: http.Router<Text>) {
   branches.add_routes(edit router)
   currencies.add_routes(edit router)
   drafts.add_routes(edit router)
+  price_routes.add_routes(edit router)
   releases.add_routes(edit router)
   router.health("/healthz", () => true)
 }
