@@ -4,6 +4,7 @@ part proofs/prices
 import error
 import json { Json }
 import unicode
+import ./method_names
 import ./money { Amount, Bonus, Coin, Money, Percent, PesoAmount, Pesos, PesosPerUnit, Rate }
 import ./names { Currency, Name }
 import ./times
@@ -67,7 +68,7 @@ pub fn PriceTable.check_as_new(self) {
 
 // Two entries for one method would each be checked alone, and could hide a step between them.
 pub fn PriceTable.has_distinct_methods(self) -> Bool {
-  Set.of(@methods.map(method => names.as_read(method.name))).size == @methods.size
+  Set.of(@methods.map(method => method_names.as_read(method.name))).size == @methods.size
 }
 
 pub fn PriceTable.has_writable_times(self) -> Bool {

@@ -1,4 +1,3 @@
-import ./characters { chars_of }
 import ./model { coin, hour, Sketch }
 
 const cash = Method {
@@ -85,46 +84,4 @@ test "a malformed table is refused, with the reason" {
   }
 
   panic("the table was accepted")
-}
-
-fn can_go_beside_cash(name: Name) -> Bool {
-  methods: List<Method> = [cash, Method { ..cash, name }]
-  PriceTable { name: "Test", currency: "AED", smallest_coin: coin, methods }.has_distinct_methods()
-}
-
-test can_go_beside_cash {
-  "cash  PICKUP"        => false
-  "Cash\tpickup"        => false
-  "Cash\u{a0}pickup"    => false
-  "Cash pick\u{200b}up" => false
-  "Cash pickup\u{1}"    => false
-  "Cash pick-up"        => false
-  "Cash pick up"        => false
-  "Cash pick\u{2212}up" => false  // a minus sign
-  "Cash pick\u{2043}up" => false  // a hyphen bullet
-  "Cash\u{2800}pickup"  => false  // a blank in braille
-  "Cash pickup\u{fff9}" => false  // an unseen mark for annotations
-  "\u{ff23}ash pickup"  => false
-  "Cash pickup+"        => true
-  "Cash pickup 2"       => true
-  "Cash pickup (Cebu)"  => true
-  "現金受取"            => true
-}
-
-test "no space, dash, punctuation or unseen character makes another method" {
-  property = each(
-    "White_Space",
-    "Dash",
-    "Punctuation",
-    "Default_Ignorable_Code_Point",
-    "Format",
-    "Control",
-    "Braille",
-  )
-  expect chars_of(property).filter(c => can_go_beside_cash("Cash pick{c}up")) == []
-}
-
-test "a letter, a digit or a currency sign does make another method" {
-  property = each("Uppercase_Letter", "Hiragana", "Decimal_Number", "Currency_Symbol")
-  expect chars_of(property).filter(c => not can_go_beside_cash("Cash pickup {c}")) == []
 }

@@ -4,8 +4,8 @@ import ./answers { Answer, Asked }
 import ./calendar
 import ./cards
 import ./history
+import ./method_names
 import ./money { Coin }
-import ./names
 import ./prices { Method }
 import ./state { Release, State }
 
@@ -13,7 +13,7 @@ pub data Question { asked: Asked, method: Text? = none }
 
 fn Question.keeps(self, method: Method) -> Bool {
   wanted = @method else return true
-  names.as_read(wanted) == names.as_read(method.name)
+  method_names.as_read(wanted) == method_names.as_read(method.name)
 }
 
 // Only this module makes one, so no route can put a quotation together from several reads.

@@ -1,5 +1,18 @@
 // README.md's rule for method names, on generated names and on whole classes of characters.
-import ./characters { chars_of }
+import ./names { Name }
+import ./prices { Method, PriceTable }
+import ./samples { bank }
+
+// Returns the characters of one of Unicode's own classes.
+fn chars_of(property: Str) -> List<Char> {
+  ranges = unicode.property_ranges(property) else panic("there's no such property")
+  var found = List<Char>()
+  for i in 0..ranges.size by 2 {
+    for code in ranges[i]..=ranges[i + 1] { found.push(Char.of(u32(code)) else continue) }
+  }
+
+  found
+}
 
 fn read_alike(one: Str, other: Str) -> Bool { as_read(one) == as_read(other) }
 
@@ -68,4 +81,47 @@ test read_alike {
   "Cash ℹ\u{fe0f}", "Cash i" => false
   "Pik", "Pík"               => false
   "Zloty", "Żloty"           => false
+}
+
+// Says whether a table may list a method of this name beside "Cash pickup".
+fn can_go_beside_cash(name: Name) -> Bool {
+  methods: List<Method> = [Method { ..bank, name: "Cash pickup" }, Method { ..bank, name }]
+  PriceTable { name: "Test", currency: "AED", smallest_coin: 1, methods }.has_distinct_methods()
+}
+
+test can_go_beside_cash {
+  "cash  PICKUP"        => false
+  "Cash\tpickup"        => false
+  "Cash\u{a0}pickup"    => false
+  "Cash pick\u{200b}up" => false
+  "Cash pickup\u{1}"    => false
+  "Cash pick-up"        => false
+  "Cash pick up"        => false
+  "Cash pick\u{2212}up" => false  // a minus sign
+  "Cash pick\u{2043}up" => false  // a hyphen bullet
+  "Cash\u{2800}pickup"  => false  // a blank in braille
+  "Cash pickup\u{fff9}" => false  // an unseen mark for annotations
+  "\u{ff23}ash pickup"  => false
+  "Cash pickup+"        => true
+  "Cash pickup 2"       => true
+  "Cash pickup (Cebu)"  => true
+  "現金受取"            => true
+}
+
+test "no space, dash, punctuation or unseen character makes another method" {
+  property = each(
+    "White_Space",
+    "Dash",
+    "Punctuation",
+    "Default_Ignorable_Code_Point",
+    "Format",
+    "Control",
+    "Braille",
+  )
+  expect chars_of(property).filter(c => can_go_beside_cash("Cash pick{c}up")) == []
+}
+
+test "a letter, a digit or a currency sign does make another method" {
+  property = each("Uppercase_Letter", "Hiragana", "Decimal_Number", "Currency_Symbol")
+  expect chars_of(property).filter(c => not can_go_beside_cash("Cash pickup {c}")) == []
 }
