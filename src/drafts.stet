@@ -92,7 +92,7 @@ fn if_sound(
   table: PriceTable,
   save: fn(SoundTable) -> Response fails error.Error,
 ) -> Response {
-  table.check_as_new()
+  table.check_todays_limits()
   match request.compute(() => steps.judge(table)) {
     :sound(prices) => save(prices)
     :refused(found) => {

@@ -86,7 +86,7 @@ test read_alike {
 // Says whether a table may list a method of this name beside "Cash pickup".
 fn can_go_beside_cash(name: Name) -> Bool {
   methods: List<Method> = [Method { ..bank, name: "Cash pickup" }, Method { ..bank, name }]
-  PriceTable { name: "Test", currency: "AED", smallest_coin: 1, methods }.has_distinct_methods()
+  PriceTable { name: "Test", currency: "AED", smallest_coin: 1, methods }.methods_read_apart()
 }
 
 test can_go_beside_cash {

@@ -59,24 +59,28 @@ pub data PriceTable {
 
 pub PriceTable is Json
 
-// These are stricter than the table's `where`, which also has to pass the tables that are already
-// saved, or the server wouldn't start.
-pub fn PriceTable.check_as_new(self) {
-  error.check(@has_distinct_methods(), "A table can't list a method twice.")
+// An older and weaker check than `methods_read_apart`. It stays because it's part of the saved
+// type, and because a table that fails it is refused with the `where`'s message. It can't be made
+// stricter, or a table that's already saved could stop the server from starting.
+fn have_different_names(methods: [Method]) -> Bool {
+  Set.of(methods.map(method => unicode.name_key(method.name))).size == methods.size
+}
+
+// The limits that came after tables were first saved, and so can't go in their `where`. A table has
+// to meet them whenever it's drafted, revised, released or extended.
+pub fn PriceTable.check_todays_limits(self) {
+  error.check(@methods_read_apart(), "A table can't list a method twice.")
   error.check(@has_writable_times(), "A promotion's times must be in the years 0 to 9999, in UTC.")
 }
 
-// Two entries for one method would each be checked alone, and could hide a step between them.
-pub fn PriceTable.has_distinct_methods(self) -> Bool {
+// Says that no two methods' names read alike. Two entries for one method would each be checked
+// alone, and could hide a step between them.
+pub fn PriceTable.methods_read_apart(self) -> Bool {
   Set.of(@methods.map(method => method_names.as_read(method.name))).size == @methods.size
 }
 
 pub fn PriceTable.has_writable_times(self) -> Bool {
   @methods.all(method => method.changes().all(at => times.is_writable(at)))
-}
-
-fn have_different_names(methods: [Method]) -> Bool {
-  Set.of(methods.map(method => unicode.name_key(method.name))).size == methods.size
 }
 
 pub fn Method.is_in_whole(self, coin: Coin) -> Bool {

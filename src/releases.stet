@@ -87,6 +87,7 @@ fn schedule(manager: Manager, request: Request, plan: Plan) -> Response {
       scheduled: sign(tx),
     }
 
+    // This comes first, so that a bad table is reported before a bad branch.
     check_releasable(state, release.prices.table)
 
     id = tx.new_id()
@@ -95,11 +96,11 @@ fn schedule(manager: Manager, request: Request, plan: Plan) -> Response {
   })
 }
 
-// A saved table may be older than its currency's coin, or than one of the checks on a new table.
+// A saved table may be older than its currency's coin, or than one of today's limits.
 fn check_releasable(state: State, table: PriceTable) {
   claim if succeeds { state.coins.row(table.currency) == table.smallest_coin }
 
-  table.check_as_new()
+  table.check_todays_limits()
   currencies.check_for_release(state, table)
 }
 
@@ -116,7 +117,10 @@ fn extend(manager: Manager, request: Request, id: Str, body: http.Later<Extensio
   database.write(request, manager.caller, (state, tx) => {
     access.check_role(tx, :manager)
     release = calendar.extend(edit state, id, ends, sign(tx))
-    check_releasable(state, release.prices.table)  // A refusal drops the whole change.
+
+    // This comes last, so that a release that's missing or over, a bad end or an overlap is
+    // reported before a bad table. A refusal here still drops the whole change.
+    check_releasable(state, release.prices.table)
     http.json_of(200, ReleaseReply(id, release))
   })
 }

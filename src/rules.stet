@@ -84,12 +84,12 @@ fn keep_draft_rules(before: State, after: State, edit tx: Tx) {
   proved require kept_within_limit
 }
 
-// These stand behind `PriceTable.check_as_new`. A saved table that breaks one is left alone, until
-// it's released or extended.
+// The routes test these with `PriceTable.check_todays_limits`. An older table that breaks one stays
+// saved, but can't be released or extended.
 fn keep_table_rules(before: State, after: State, edit tx: Tx) {
-  methods_read_apart = all_newly_drafted(before, after, table => table.has_distinct_methods())
-    and all_new_or_extended(before, after, (_, it) => it.prices.table.has_distinct_methods())
-  tx.guard_rule("no new or extended table has two methods that read alike", methods_read_apart)
+  names_read_apart = all_newly_drafted(before, after, table => table.methods_read_apart())
+    and all_new_or_extended(before, after, (_, it) => it.prices.table.methods_read_apart())
+  tx.guard_rule("no new or extended table has two methods that read alike", names_read_apart)
 
   times_are_writable = all_newly_drafted(before, after, table => table.has_writable_times())
     and all_new_or_extended(before, after, (_, release) => release.has_writable_times())
