@@ -18,7 +18,7 @@ pub type Reason = out_of_reach | too_little
 // `change` and `at_limit`.
 pub data Answer {
   name: Text,
-  max_payment: Amount = 0,
+  max_payment: Amount = 0,  // for the slip, which gives the method's limit
   quote: Quote? = none,
   change: Money? = none,
   at_limit: Bool? = none,
@@ -26,6 +26,8 @@ pub data Answer {
   nearest: Quote? = none,
 }
 
+// A reply leaves out `max_payment`. A field that's skipped needs a default, but `Answer.new` is
+// proved to set it.
 pub Answer is Json { skip max_payment }
 
 const one_centavo: Pesos = 0.01
