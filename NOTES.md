@@ -32,14 +32,8 @@ README.md gives the limits of rules 4 and 12, under "A past time".
   while is refused, and so is one in a promotion that's already over.
 - A refusal lists each boundary once, with the first period in which it steps backward. The step
   may go on after that period's `until`.
-- A table has up to 20 methods and 30 example amounts, and a method up to 50 bands and 20
-  promotions. Without `example_pesos`, they're 1,000, 5,000, 10,000, 20,000 and 50,000.
-- Amounts go up to a billion, and rates up to 10,000. The sender's money and percentages have up to
-  three places, pesos two and rates six. A number that needs more is refused, and never rounded.
-- A time has to fall in the years 0 to 9999 once it's converted to UTC.
-- A band has to charge less than its first payment.
 - There can be 1,000 drafts at a time, among all staff. One can be deleted or reused as soon as it's
-  scheduled, since the release has its own copy.
+  scheduled.
 - A saved draft that has another coin than its currency's, or two methods that read alike, can still
   be read, previewed, corrected and deleted. It can't be released until it's corrected.
 - Between digits in a method's name, signs such as ~, − and × count as punctuation, and those such
