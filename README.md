@@ -255,70 +255,81 @@ fail on a full store, and drafts can help to fill one.
 - A promotion that no payment can get is accepted and printed.
 - A disk that loses or refuses a write can lose a withdrawal.
 
-## What's proved, and what isn't
+## What's proved, and what's only tested
 
-**Proved about prices,** for every table, payment and moment:
+Something that's *proved* has been shown by the compiler to hold for every input. Something that's
+*tested* has only been tried on chosen and generated cases.
+
+It's proved that under an accepted table, paying more never delivers less by the same method, and
+that each example and quote gives the smallest payment that delivers its pesos. It's also proved
+that a card or a quote comes from one release, that a branch never has two releases at once, and
+that only a manager or an admin schedules, extends or withdraws one.
+
+The proofs cover the calculations and the changes to stored data. The work around those is only
+tested: reading a request, deciding who may see what, telling whether two method names read alike,
+printing a page and recovering from a crash. Nothing proves that a valid request gets through, so a
+withdrawal can still fail when memory or the disk is full, and a full disk has never been tried.
+
+### The proofs in full
+
+These hold for every table, payment and moment:
 - Under a table that's accepted, paying more never delivers less by the same method. Only such
   tables can be saved or released.
 - A table that's refused for backward steps really has one. Each pair of payments that's shown
   delivers what's shown from `since` up to `until`, and doesn't step backward any earlier. `until`
   is when one of the method's promotions next starts or ends.
 - What a payment delivers follows the formula above. A promotion never lowers it, and a fee never
-  takes the whole payment.
-- The fee, rate and bonus shown beside a payment add up to what arrives. They're those of its band,
-  and of any promotion that's named, which does apply to it.
-- An example's payment delivers its pesos, and no smaller payment does. Each amount that the table
-  asks for has an example, unless no payment delivers it.
-- A quote for pesos is the smallest payment that delivers them. For cash, no payment within it
-  delivers more by that method, and no smaller payment delivers as much.
-- A payment that delivers nothing is never quoted. `change`, `at_limit`, `reason`, `nearest` and
-  `best` are as "Quotes" describes.
+  takes the whole payment. The fee, rate and bonus shown beside it add up to what arrives. They're
+  those of its band, and of any promotion that's named, which does apply to it.
+- An example, or a quote for pesos, has the smallest payment that delivers them. Each amount that
+  the table asks for has an example, unless no payment delivers it.
+- No payment within a customer's cash delivers more by that method than they're quoted, and no
+  smaller payment delivers as much. A payment that delivers nothing is never quoted. `change`,
+  `at_limit`, `reason`, `nearest` and `best` are as "Quotes" describes.
 
-**Proved about where a card or a quote comes from:**
-- All of a card or a quote comes from the one release that it names.
-- A branch has a card just when a release that lists it is in force. The card is from that release,
-  and in the branch's currency.
-- A card's prices and examples stay right for its release until it expires. It only expires when a
-  promotion starts or ends, or at the release's end as that stood when the card was issued.
-- A quote for the present has the card's release and expiry.
-- A past quote comes from a release that the branch had at that time, and one is found if it had any.
-- A past quote's expiry goes by the end that its release had at that time. If the release has since
-  been withdrawn, finding that end is proved, but working out the expiry from it is only tested.
+These hold for every card and quote:
+- All of it comes from the one release that it names. A branch has a card just when a release that
+  lists it is in force, and the card is from that release and in the branch's currency.
+- A card stays right for its release until it expires. It only expires when a promotion starts or
+  ends, or at the release's end as that stood when the card was issued. A quote for the present has
+  the card's release and expiry.
+- A past quote comes from a release that the branch had at that time, and one is found if it had
+  any. Its expiry goes by the end that the release had then. If the release has since been
+  withdrawn, finding that end is proved, but working out the expiry from it is only tested.
 - Looking up the present as a past time finds the card's release and its end, unless the clock has
   gone back to before a withdrawal or an extension.
 
-**Proved of every change to the data,** by any route:
+These hold for every change to the data, by any route:
 - Only a manager or an admin schedules, extends or withdraws a release, sets a coin or changes a
   branch. An agent never changes a draft, and only an admin assigns an agent to a branch.
-- An edited draft gets a new revision, and the drafts never grow past 1,000.
-- A branch keeps its currency.
+- A branch keeps its currency, an edited draft gets a new revision, and the drafts never grow past
+  1,000.
 - A release has the prices of the draft revision that it names, and only changes by being extended
-  or withdrawn.
-- An extension makes the end later at all of the release's branches at once, and changes nothing
+  or withdrawn. An extension makes the end later at all of its branches at once, and changes nothing
   else in it but `extended`. A release that has ended or been withdrawn is never extended.
 - A release is only scheduled or extended with the coin that its currency has at that moment. Once
-  a currency has a coin, a draft is only saved or revised with that one.
-- Setting a coin changes no release, and so no card's prices.
+  a currency has a coin, a draft is only saved or revised with that one. Setting a coin changes no
+  release, and so no card's prices.
 - A release reaches just the branches that it lists, and no branch has two at once. It leaves them
   only by being withdrawn, and then leaves them all. None of that depends on the clock being right.
-- No release, extension or withdrawal is backdated.
-- No change rewrites the past: for any earlier time, a branch still has the same release, with the
-  same table and the same end. "Earlier" is by the server's clock, as "A past time" explains.
+- No release, extension or withdrawal is backdated. For any earlier time, a branch still has the
+  same release, with the same table and the same end. "Earlier" is by the server's clock, as
+  "A past time" explains.
 
-**Proved of the checks that the routes call:**
+These hold for the checks that the routes call:
 - A release is only refused a branch that doesn't exist, takes another currency or has another
-  release during that time.
+  release during that time. A table is only refused for its coin if its currency has another, or
+  for a release or an extension, has none.
 - A withdrawal that has no query or body is only refused if the release doesn't exist or is over,
-  and then changes nothing. Refusing a query or a body is only tested.
+  and then changes nothing. Its route always asks the store to let it through when full. Refusing a
+  query or a body is only tested.
 - Apart from the checks on its table, an extension is refused just when the release doesn't exist
   or is over, the end isn't later, or one of its branches has another release in the added time.
-  Those refusals change nothing. That one for its table changes nothing is only tested.
-- A table is only refused for its coin if its currency has another, or for a release or an
-  extension, has none.
+  Those refusals change nothing. It's only tested that a refusal for its table changes nothing.
 - An agent may see their own branch, and no other. Everyone but an agent may ask about a past time.
-- The withdrawal route always asks the store to let it through when full.
 
-**Where the proofs stop:**
+### Where the proofs stop
+
 - **A request that passes those checks can still fail.** The store may refuse any change when memory
   or the disk is full, even a withdrawal. That a valid request gets through is only tested.
 - **The routes' own work is only tested.** That's passing on the branch, times, amount, coin and
@@ -331,30 +342,30 @@ fail on a full store, and drafts can help to fill one.
   branches, so such a release has no card if the clock goes back to it. A past quote still finds it.
 - **The server library is trusted** for who the caller is, and for how data is stored.
 
-**Checked as it runs,** and tested:
-- At every change: that no table is saved, released or extended with two methods whose names read
-  alike, or with a time that can't be written in RFC 3339. The proved rules about changes are
-  checked there too.
-- For every card, and every quote for the present: that its release hasn't ended or been withdrawn.
+### What's only tested
 
-**Only tested:**
-- Who may call each route, and that no reply tells an agent of a draft, another branch or another
-  branch's release.
-- That any account can be closed, and that an admin is always left.
-- That a deleted draft never comes back under a revision that a manager saw.
-- Which method names read alike, and so which ones `method` keeps. That a refusal lists all of a
-  table's steps, and which promotion is named when several deliver the same.
-- Reading and writing JSON, the printed pages and local times. That includes a slip's leaving out
-  "Best for you" when it's asked for with `method`.
-- What happens in races, crashes and disk failures. Generated schedules, extensions, withdrawals,
+The server also checks two things as it runs. At every change, it checks that no table is saved,
+released or extended with two methods whose names read alike, or with a time that can't be written
+in RFC 3339, and it checks the proved rules about changes too. For every card and every quote for
+the present, it checks that the release hasn't ended or been withdrawn.
+
+Tests alone cover the rest:
+- They try who may call each route, and that no reply tells an agent of a draft, another branch or
+  another branch's release. They also show that any account can be closed, that an admin is always
+  left, and that a deleted draft never comes back under a revision that a manager saw.
+- They try which method names read alike, and so which ones `method` keeps. They check that a
+  refusal lists all of a table's steps, and which promotion is named when several deliver the same.
+- They cover reading and writing JSON, local times and the printed pages, including that a slip
+  leaves out "Best for you" when it's asked for with `method`.
+- They simulate races, crashes and disk failures. Generated schedules, extensions, withdrawals,
   changes of coin, days, fast clocks and power cuts are compared with a plain list of releases. Each
   quote along the way is asked for again at the end, as of its own time.
-- That a store from before currencies had coins opens, and serves the same prices, and that a
-  release which was withdrawn before there were quotes is found for a past time. That one to
-  5,000 branches from before there were extensions can be extended: test/older_store.py. That one
-  whose methods have only since come to read alike runs on, and can't be extended.
-- The largest table and release that the server allows, which test/run.py sends to the built one.
-- That a manager can withdraw a release when memory is full: test/full_store.py. The gate doesn't
-  run slow/full_store_largest.py, which does so for the largest release, or slow/full_store_busy.py,
+- They open four stores that earlier builds saved. One from before currencies had coins serves the
+  same prices, and a release that was withdrawn before there were quotes is found for a past time.
+  A release to 5,000 branches from before there were extensions can be extended
+  (test/older_store.py). One whose methods have only since come to read alike runs on, and can't be.
+- test/run.py sends the built server the largest table and release that it allows.
+- test/full_store.py has a manager withdraw a release when memory is full. The gate doesn't run
+  slow/full_store_largest.py, which does so for the largest release, or slow/full_store_busy.py,
   which does so while 32 clients fetch cards, quotes or previews. **A full disk is untried.** The
   store keeps about 1 MB of it in reserve, which the simulated disk never lets it use.
