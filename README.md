@@ -139,7 +139,7 @@ Each role may also do what those above it in this table may.
 | | `PUT /currencies/:code` | `smallest_coin` |
 | | `POST /releases` | `draft`, `revision`, `branches`, `ends`, and `starts` unless it's now |
 | | `POST /releases/:id/extend` | `ends`. Puts off its end |
-| | `POST /releases/:id/withdraw` | Cancels it, or stops it at once, at all of its branches. |
+| | `POST /releases/:id/withdraw` | Cancels it, or stops it at once, at all of its branches |
 | `admin` | `POST /users` | `name`, `password`, `role`, and an agent's `branch` |
 | | `GET /users`, `DELETE /users/:id` | An admin may remove anyone but themselves |
 
@@ -187,9 +187,9 @@ last did that and when. A refusal changes nothing:
 ### Withdrawing a release
 
 A withdrawal always covers the whole release, and takes effect at once. So one that has a query
-parameter, or any body but an empty one or `{}`, gets 400. A body over 64 KiB gets 413 instead. A
-release that has already ended or been withdrawn gets 409 `already_over`. None of those refusals
-changes anything.
+parameter, or any body but an empty one or `{}`, gets 400. A body over 64 KiB gets 413 instead. If
+the release has already ended or been withdrawn, the reply is 409 `already_over`. None of those
+refusals changes anything.
 
 ## Fine points
 
